@@ -1,0 +1,21 @@
+# Notes
+
+## Open questions about the spec
+- **What makes a critique assignment stop being valid?** The spec only bars a work's makers, and
+  regrouping can't change those, so that alone would leave nothing to repair. Here a critique is
+  assigned to one student, and is valid while that student is on a team with none of the work's
+  authors. If nobody can take over an invalid one, it stays with its critic, who never made the work.
+- **Does "most of their contributors" mean more than half?** Here it means more than, or as many as,
+  any other team, so that a draft always has a team.
+- **Does one server hold several classes?** Here it holds one. Every tutor manages every project,
+  and every student takes part in every project. Nobody can leave the class.
+- **Are a sketch's pictures kept here?** Not now. A work is a title and a text, which can hold links.
+
+## Rules that must always hold
+1. Regrouping never changes who is credited for my submitted work, or its mark.
+2. I'm on exactly one team in each project.
+3. I'm never assigned to critique work that I helped make.
+4. A critique assignment of mine that's still valid is left alone, and so is one that I've written.
+5. A draft is always with a team that holds the most of its contributors.
+6. My portfolio has all of my work and the feedback that was meant for me, whichever teams I've been
+   on. No other student can read it.
