@@ -1,0 +1,3 @@
+# Studio teams
+
+An HTTP service on Postgres for an art class whose project teams change midterm.

@@ -1,0 +1,8 @@
+// Each kind of id has its own type, so that one can't be passed in place of another.
+import json { Json }
+import sql { Row }
+
+// A student's or a tutor's.
+pub type PersonId = distinct Int
+pub PersonId is Json
+pub PersonId is Row

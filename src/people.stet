@@ -1,0 +1,48 @@
+// The class list. Tutors add people to it, and hand out their tokens.
+import error
+import json { Json }
+import sql { Row }
+import server/auth
+import server/db { Page, Tx }
+import server/http { Created }
+import server/row
+import server/verbs { Verbs }
+import ./access { Member, Role, Tutor }
+import ./ids { PersonId }
+import ./inputs { Name, Paging }
+
+pub fn add_routes(edit router: http.Router<Text>) {
+  router.read("GET /me", show_self)
+  router.read("GET /people", list_people)
+  router.change("POST /people", add_person)
+
+  // A token is never stored, so a retry can't be sent the same one. It gets a new one.
+  router.change("POST /people/:id/token", replace_token, key: :ignored)
+}
+
+data Person is Json, Row { id: PersonId, name: Text, role: Role }
+
+fn show_self(member: Member) -> Person { error.found(db.find<Person>(access.people(), member.id)) }
+
+fn list_people(_: Member, paging: Paging) -> Page<Person> {
+  db.page<Person>(access.people(), "id", paging.page())
+}
+
+data NewPerson is Json { name: Name, role: Role }
+data Added is Json, Row { id: PersonId }
+
+fn add_person(tutor: Tutor, edit tx: Tx, new: NewPerson) -> Created<Added> {
+  Created(row.required(tx.execute_one<Added>("""
+    insert into {access.people_for_tutor(tutor)} (name, role) values ({new.name}, {new.role})
+    returning id
+    """)))
+}
+
+// The person's last token stops working.
+fn replace_token(tutor: Tutor, edit tx: Tx, id: PersonId) -> http.Response {
+  token = auth.new_token()
+  tx.must_change(
+    "update {access.people_for_tutor(tutor)} set token_hash = {token.hash} where id = {id}"
+  )
+  http.json_with_token(201, "token", token)
+}
