@@ -19,3 +19,8 @@
 5. A draft is always with a team that holds the most of its contributors.
 6. My portfolio has all of my work and the feedback that was meant for me, whichever teams I've been
    on. No other student can read it.
+
+## Other rules
+- A new project's teams must have every student exactly once. A student who joins the class later is
+  put on the smallest team of each project, or the oldest of those.
+- A team ends when nobody is left on it. Its name can't be used again in that project.

@@ -67,3 +67,30 @@ People is tables.Shared {
 
 pub fn people() -> Rows<People> { People.rows().read_only() }
 pub fn people_for_tutor(_: Tutor) -> Writable<People, Everyone> { People.rows() }
+
+// ## Projects and teams
+// The whole class may see these, and only tutors may change them.
+
+pub type Projects {}
+Projects is tables.Shared { name = "project" }
+
+pub type Teams {}
+
+Teams is tables.Shared {
+  name = "team"
+  fixed = ["project_id"]
+}
+
+pub type Seats {}
+
+Seats is tables.Shared {
+  name = "seat"
+  fixed = ["project_id", "student_id"]
+}
+
+pub fn projects() -> Rows<Projects> { Projects.rows().read_only() }
+pub fn teams() -> Rows<Teams> { Teams.rows().read_only() }
+pub fn seats() -> Rows<Seats> { Seats.rows().read_only() }
+pub fn projects_for_tutor(_: Tutor) -> Writable<Projects, Everyone> { Projects.rows() }
+pub fn teams_for_tutor(_: Tutor) -> Writable<Teams, Everyone> { Teams.rows() }
+pub fn seats_for_tutor(_: Tutor) -> Writable<Seats, Everyone> { Seats.rows() }

@@ -1,5 +1,6 @@
 // The tables, and the rules that the database keeps for every route.
 import server/db
+import server/db_rules
 import server/idempotency_sql
 
 pub type Migrations {}
@@ -22,5 +23,50 @@ pub Migrations is db.Schema {
         insert into person (name, role) values ('admin', 'tutor')
         """,
     ),
+    // A seat is a student's place on a team. A team has ended once it has no seats, but its row
+    // stays, since work and feedback name it.
+    db.step(
+      "create_project",
+      """
+        create table project (id bigserial primary key, name text not null);
+        create table team (
+          id bigserial primary key,
+          project_id bigint not null references project,
+          name text not null,
+          unique (project_id, name),
+          unique (project_id, id));
+        create table seat (
+          project_id bigint not null,
+          student_id bigint not null references person,
+          team_id bigint not null,
+          primary key (project_id, student_id),
+          foreign key (project_id, team_id) references team (project_id, id));
+        create index seat_by_team on seat (team_id);
+        create index seat_by_student on seat (student_id)
+        """,
+    ),
+    db_rules.on_insert(
+      "project_seats_everyone",
+      "project",
+      """
+        not exists (
+          select id from person where role = 'student'
+          except select student_id from seat where project_id = new.id)
+        """,
+    ),
+    db_rules.on_insert(
+      "student_is_seated",
+      "person",
+      """
+        new.role <> 'student' or not exists (
+          select id from project except select project_id from seat where student_id = new.id)
+        """,
+    ),
+    db_rules.on_update(
+      "seat_keeps_its_student",
+      "seat",
+      "new.project_id = old.project_id and new.student_id = old.student_id",
+    ),
+    db_rules.on_delete("seat_is_kept", "seat", "false"),
   ]
 }

@@ -6,3 +6,11 @@ import sql { Row }
 pub type PersonId = distinct Int
 pub PersonId is Json
 pub PersonId is Row
+
+pub type ProjectId = distinct Int
+pub ProjectId is Json
+pub ProjectId is Row
+
+pub type TeamId = distinct Int
+pub TeamId is Json
+pub TeamId is Row

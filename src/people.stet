@@ -10,6 +10,10 @@ import server/verbs { Verbs }
 import ./access { Member, Role, Tutor }
 import ./ids { PersonId }
 import ./inputs { Name, Paging }
+import ./projects
+
+// A regrouping reads all of a project's seats at once.
+const max_students = 500
 
 pub fn add_routes(edit router: http.Router<Text>) {
   router.read("GET /me", show_self)
@@ -32,10 +36,23 @@ data NewPerson is Json { name: Name, role: Role }
 data Added is Json, Row { id: PersonId }
 
 fn add_person(tutor: Tutor, edit tx: Tx, new: NewPerson) -> Created<Added> {
-  Created(row.required(tx.execute_one<Added>("""
+  added = row.required(tx.execute_one<Added>("""
     insert into {access.people_for_tutor(tutor)} (name, role) values ({new.name}, {new.role})
     returning id
-    """)))
+    """))
+
+  if new.role == :student {
+    students =
+      row.required(tx.one<Int>("select count(*) from {access.people()} where role = 'student'"))
+
+    if students > max_students {
+      fail error.conflict("a class has at most {max_students} students", code: "class_full")
+    }
+
+    projects.seat_newcomer(tutor, edit tx, added.id)
+  }
+
+  Created(added)
 }
 
 // The person's last token stops working.

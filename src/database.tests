@@ -1,0 +1,32 @@
+// No route should send these statements. The database has to refuse them all the same.
+import error
+import sql
+import server/db { Db }
+import server/scenarios
+import server/test_db
+import ./studio { with_class }
+
+with scenarios
+
+// Returns the failure's words, which name the rule that was broken.
+fn refusal(statement: Sql) -> Text {
+  with db.Pool = db.new_pool(), Db = test_db.of_scene() {
+    db.transaction(tx => tx.execute(db.unchecked(statement))) catch error.Error(e) {
+      return e.operator_message()
+    }
+  }
+
+  "it was saved"
+}
+
+test "the database keeps each student on exactly one team of each project" {
+  with_class(_ => {
+    expect refusal("insert into seat values (1, 2, 2)").contains("seat_pkey")
+    expect refusal("delete from seat where student_id = 2").contains("seat_is_kept")
+    expect refusal("update seat set student_id = 1 where student_id = 2")
+      .contains("seat_keeps_its_student")
+    expect refusal("insert into project (name) values ('Ink')").contains("project_seats_everyone")
+    expect refusal("insert into person (name, role) values ('gus', 'student')")
+      .contains("student_is_seated")
+  })
+}
