@@ -1,6 +1,7 @@
 // Who is calling, and which rows they may reach. A statement takes each table from one of these
 // functions, so a handler can't forget the rule.
 
+import error
 import json { Json }
 import keys
 import sql { Everyone, Row, Rows, Writable }
@@ -8,7 +9,7 @@ import server/auth
 import server/http { SignedIn, Staff }
 import server/tables
 import server/verbs { NoDatabase }
-import ./ids { PersonId }
+import ./ids { PersonId, ProjectId }
 
 // ## Callers
 
@@ -29,6 +30,18 @@ pub Member is verbs.Caller<Text> {
     Member { id: person_id(by.id), role: Role.all[by.role] }
   }
 }
+
+pub check Student { pub readonly id: PersonId }
+
+pub Student is verbs.Caller<Text> {
+  checks = ["student"]
+  fn admit(take by: SignedIn<Text>, _given: (), edit _tx: NoDatabase) -> Student {
+    if by.role != Int(Role.student) { fail error.forbidden("only a student can do that") }
+    Student { id: person_id(by.id) }
+  }
+}
+
+pub fn Student.as_member(self) -> Member { Member { id: @id, role: :student } }
 
 fn person_id(signed_in_as: Str) -> PersonId {
   PersonId(signed_in_as.to_int() else panic("sign_in only gives ids that are numbers"))
@@ -94,3 +107,51 @@ pub fn seats() -> Rows<Seats> { Seats.rows().read_only() }
 pub fn projects_for_tutor(_: Tutor) -> Writable<Projects, Everyone> { Projects.rows() }
 pub fn teams_for_tutor(_: Tutor) -> Writable<Teams, Everyone> { Teams.rows() }
 pub fn seats_for_tutor(_: Tutor) -> Writable<Seats, Everyone> { Seats.rows() }
+
+// ## Works
+
+pub type Works {}
+
+Works is tables.Shared {
+  name = "work"
+  fixed = ["project_id", "started_by"]
+}
+
+pub type Makers {}
+
+Makers is tables.Shared {
+  name = "maker"
+  fixed = ["work_id", "student_id"]
+}
+
+// A student sees what they helped make, and their team's drafts.
+pub fn visible_works(member: Member) -> Rows<Works> {
+  if member.role == :tutor { return Works.rows().read_only() }
+  Works.rows().read_only().where_any([
+    "id in (select maker.work_id from {makers()} where maker.student_id = {member.id})",
+    "team_id in (select seat.team_id from {seats()} where seat.student_id = {member.id})",
+  ])
+}
+
+pub fn team_drafts(student: Student) -> Writable<Works, Everyone> {
+  Works.rows().restrict_to(
+    "team_id in (select seat.team_id from {seats()} where seat.student_id = {student.id})"
+  )
+}
+
+pub data Usage is Row { in_project: Int, by_student: Int }
+
+// The quotas count works that the student can't see.
+pub fn count_works(student: Student, project_id: ProjectId) -> sql.Statement<Usage> {
+  """
+    select count(*) as in_project, count(*) filter (where started_by = {student.id}) as by_student
+    from {Works.rows()} where project_id = {project_id}
+    """
+}
+
+// These are only ids, to be joined to the works that a caller may see.
+pub fn makers() -> Rows<Makers> { Makers.rows().read_only() }
+
+pub fn makers_of_team_drafts(student: Student) -> Writable<Makers, Everyone> {
+  Makers.rows().restrict_to("work_id in (select work.id from {team_drafts(student)})")
+}

@@ -68,5 +68,28 @@ pub Migrations is db.Schema {
       "new.project_id = old.project_id and new.student_id = old.student_id",
     ),
     db_rules.on_delete("seat_is_kept", "seat", "false"),
+    db.step(
+      "create_work",
+      """
+        create table work (
+          id bigserial primary key,
+          project_id bigint not null,
+          team_id bigint not null,
+          started_by bigint not null references person,
+          title text not null,
+          body text not null,
+          version bigint not null default 1,
+          foreign key (project_id, team_id) references team (project_id, id));
+        create index work_by_project on work (project_id, id);
+        create index work_by_team on work (team_id);
+        create table maker (
+          work_id bigint not null references work,
+          student_id bigint not null references person,
+          primary key (work_id, student_id));
+        create index maker_by_student on maker (student_id, work_id)
+        """,
+    ),
+    db_rules.on_update("credit_is_final", "maker", "false"),
+    db_rules.on_delete("credit_is_kept", "maker", "false"),
   ]
 }

@@ -14,3 +14,7 @@ pub ProjectId is Row
 pub type TeamId = distinct Int
 pub TeamId is Json
 pub TeamId is Row
+
+pub type WorkId = distinct Int
+pub WorkId is Json
+pub WorkId is Row

@@ -12,10 +12,12 @@ import ./access { Role }
 import ./database
 import ./people
 import ./projects
+import ./works
 
 fn add_routes(edit router: http.Router<Text>) {
   people.add_routes(edit router)
   projects.add_routes(edit router)
+  works.add_routes(edit router)
   router.health("/healthz", () => true)
 }
 

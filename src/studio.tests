@@ -64,3 +64,18 @@ pub fn teams(project: Int = 1) -> List<List<Int>> {
   rosters = json.decode<List<Roster>>(tutor().get("/projects/{project}").json_at("teams"))
   rosters.map(team => team.student_ids)
 }
+
+// Starts a draft in project 1 by these teammates, and returns its id.
+pub fn Class.draft(self, teammates: [Int]) -> Int {
+  id = @by(teammates[0]).post("/projects/1/works", `{"title":"Pears"}`).int_at("id")
+  for student in teammates[1..] { expect @credit(teammates[0], id, student).status() == 204 }
+  id
+}
+
+pub fn Class.credit(self, caller: Int, work: Int, student: Int) -> Reply {
+  @by(caller).post("/works/{work}/makers", json.object().put("student_id", student).finish())
+}
+
+pub fn makers(work: Int) -> List<Int> {
+  json.decode<List<Int>>(tutor().get("/works/{work}").json_at("maker_ids"))
+}

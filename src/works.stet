@@ -1,0 +1,144 @@
+// A work starts as a draft, which its team edits. Whoever helps is one of its makers.
+import error
+import json { Json }
+import sql { Row, Rows }
+import server/db { Page, Tx }
+import server/http { Created }
+import server/row
+import server/verbs { Verbs }
+import ./access { Member, Student, Usage }
+import ./ids { PersonId, ProjectId, TeamId, WorkId }
+import ./inputs { Name, Paging }
+
+// A regrouping reads all of a project's works at once.
+const max_works_in_project = 2_000
+
+// So that one student can't use up a project's room.
+const max_works_started = 100
+
+pub fn add_routes(edit router: http.Router<Text>) {
+  router.query("GET /projects/:id/works", list_works)
+  router.change("POST /projects/:id/works", start_draft)
+  router.read("GET /works/:id", show_work)
+  router.change("PUT /works/:id", edit_draft)
+  router.change("POST /works/:id/makers", credit_teammate)
+}
+
+// ## Reading
+
+pub data Work is Row {
+  id: WorkId,
+  project_id: ProjectId,
+  team_id: TeamId,
+  team_name: Text,
+  title: Text,
+  body: Text,
+  version: Int,
+  maker_ids: List<PersonId>,
+}
+
+pub Work is Json { writes_null = true }
+
+pub fn seen_by(member: Member) -> Rows<Work> {
+  """
+    select work.id, work.project_id, work.team_id, team.name as team_name,
+      work.title, work.body, work.version,
+      array(select student_id from {access.makers()} where work_id = work.id order by student_id)
+        as maker_ids
+    from {access.visible_works(member)} join {access.teams()} on team.id = work.team_id
+    """
+}
+
+fn show_work(member: Member, id: WorkId) -> Work { error.found(db.find<Work>(seen_by(member), id)) }
+
+fn list_works(member: Member, edit tx: Tx, id: ProjectId, paging: Paging) -> Page<Work> {
+  _ = error.found(tx.one<ProjectId>("select id from {access.projects()} where id = {id}"))
+  tx.page<Work>(seen_by(member).where("project_id = {id}"), "id", paging.page())
+}
+
+// ## Drafts
+
+type Body = Text where it.char_count() <= 4_000
+
+data NewDraft is Json { title: Name, body: Body = "" }
+data Saved is Json, Row { id: WorkId, version: Int }
+
+fn start_draft(student: Student, edit tx: Tx, id: ProjectId, new: NewDraft) -> Created<Saved> {
+  team_id = error.found(team_of(edit tx, id, student.id))
+  usage = row.required(tx.one<Usage>(access.count_works(student, id)))
+  if usage.in_project >= max_works_in_project {
+    fail error.conflict("a project has at most {max_works_in_project} works", code: "project_full")
+  }
+
+  if usage.by_student >= max_works_started {
+    fail error.conflict("you can start {max_works_started} works in a project", code: "too_many")
+  }
+
+  saved = row.required(tx.execute_one<Saved>("""
+    insert into {access.team_drafts(student)} (project_id, team_id, started_by, title, body)
+    values ({id}, {team_id}, {student.id}, {new.title}, {new.body}) returning id, version
+    """))
+
+  credit(student, edit tx, saved.id, student.id)
+  Created(saved)
+}
+
+// `version` is the one that the edit began from, so that it can't undo a teammate's.
+data Edit is Json { version: Int, title: Name, body: Body }
+
+fn edit_draft(student: Student, edit tx: Tx, id: WorkId, edited: Edit) -> Saved {
+  draft = find_team_draft(student, edit tx, id)
+  if edited.version != draft.version {
+    fail error.conflict("the draft has been edited since you read it", code: "stale_version")
+  }
+
+  credit(student, edit tx, id, student.id)
+  row.required(tx.execute_one<Saved>("""
+    update {access.team_drafts(student)}
+    set title = {edited.title}, body = {edited.body}, version = version + 1
+    where id = {id} returning id, version
+    """))
+}
+
+data Credit is Json { student_id: PersonId }
+
+// This is for a teammate who helped at the easel, and not at the keyboard.
+fn credit_teammate(student: Student, edit tx: Tx, id: WorkId, teammate: Credit) {
+  draft = find_team_draft(student, edit tx, id)
+  check_is_maker(student, draft)
+  if team_of(edit tx, draft.project_id, teammate.student_id) != draft.team_id {
+    fail error.conflict("only a teammate can be credited", code: "not_on_team")
+  }
+
+  credit(student, edit tx, id, teammate.student_id)
+}
+
+// Fails unless it's a draft that the student's team holds.
+fn find_team_draft(student: Student, edit tx: Tx, id: WorkId) -> Work {
+  work = error.found(tx.find<Work>(seen_by(student.as_member()), id))
+  if team_of(edit tx, work.project_id, student.id) != work.team_id {
+    fail error.forbidden("the draft is with another team", code: "other_team")
+  }
+
+  work
+}
+
+fn check_is_maker(student: Student, draft: Work) {
+  if not draft.maker_ids.has(student.id) {
+    fail error.forbidden("you haven't contributed to this draft", code: "not_a_maker")
+  }
+}
+
+fn team_of(edit tx: Tx, project_id: ProjectId, student_id: PersonId) -> TeamId? {
+  tx.one<TeamId>("""
+    select team_id from {access.seats()}
+    where project_id = {project_id} and student_id = {student_id}
+    """)
+}
+
+fn credit(student: Student, edit tx: Tx, work_id: WorkId, maker_id: PersonId) {
+  tx.execute("""
+    insert into {access.makers_of_team_drafts(student)} (work_id, student_id)
+    values ({work_id}, {maker_id}) on conflict do nothing
+    """)
+}

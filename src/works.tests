@@ -1,0 +1,54 @@
+import tasks
+import server/scenarios
+import ./studio { ann, bo, cy, makers, tutor, with_class }
+
+with scenarios
+
+const first_edit: Str = `{"version":1,"title":"Pears","body":"In charcoal"}`
+
+test "a draft is seen by its team and by tutors" {
+  with_class(class => {
+    id = class.draft([ann])
+    expect class.by(bo).get("/works/{id}").text_at("team_name") == "Red"
+    expect class.by(bo).get("/projects/1/works").int_at("items.size") == 1
+    expect tutor().get("/projects/1/works").int_at("items.size") == 1
+    expect class.by(cy).get("/projects/1/works").int_at("items.size") == 0
+    expect class.by(cy).get("/works/{id}").status() == 404
+    expect class.by(cy).put("/works/{id}", first_edit).status() == 404
+    expect tutor().put("/works/{id}", first_edit).status() == 403
+    expect class.by(ann).post("/projects/2/works", `{"title":"Pears"}`).status() == 404
+  })
+}
+
+test "whoever edits a draft becomes one of its makers" {
+  with_class(class => {
+    id = class.draft([ann])
+    expect makers(id) == [ann]
+    expect class.by(bo).put("/works/{id}", first_edit).int_at("version") == 2
+    expect makers(id) == [ann, bo]
+    expect class.by(ann).get("/works/{id}").text_at("body") == "In charcoal"
+  })
+}
+
+test "a maker can credit a teammate, and nobody else" {
+  with_class(class => {
+    id = class.draft([ann])
+    expect class.credit(bo, id, bo).text_at("code") == "not_a_maker"
+    expect class.credit(ann, id, cy).text_at("code") == "not_on_team"
+    expect class.credit(ann, id, 1).text_at("code") == "not_on_team"
+    for _ in 0..2 { expect class.credit(ann, id, bo).status() == 204 }
+    expect makers(id) == [ann, bo]
+  })
+}
+
+test "of two edits at once, one is refused, so neither is silently lost" {
+  with_class(class => {
+    id = class.draft([ann])
+    statuses = simulate(only: [], () => {
+      tasks.map_index(2, i => class.by(ann + i).put("/works/{id}", first_edit).status())
+    })
+
+    expect statuses.sorted() == [200, 409]
+    expect makers(id).has(bo) == (statuses[1] == 200)
+  })
+}
