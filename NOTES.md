@@ -26,3 +26,5 @@
 - A team ends when nobody is left on it. Its name can't be used again in that project.
 - A draft's contributors are whoever started it, edited it, or was credited by a contributor on the
   same team. Credit is never taken away. Only the team that holds a draft can change it.
+- Any contributor on that team can submit it. It then keeps that team's name, and can't be edited.
+- A work has one mark, from 0 to 100, which a tutor can correct. Only its authors and tutors see it.

@@ -7,4 +7,6 @@ limits src/main.stet
 
   // One file says which rows a statement can reach. Plain SQL can reach any.
   only src/access may use server/tables
+  only src/marks may use src/access.marks_for_tutor
+  only src/works may use src/access.team_drafts, src/access.makers_of_team_drafts
   nobody may use db.unchecked

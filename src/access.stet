@@ -43,6 +43,8 @@ pub Student is verbs.Caller<Text> {
 
 pub fn Student.as_member(self) -> Member { Member { id: @id, role: :student } }
 
+pub fn tutor_as_member(tutor: Tutor) -> Member { Member { id: person_id(tutor.id), role: :tutor } }
+
 fn person_id(signed_in_as: Str) -> PersonId {
   PersonId(signed_in_as.to_int() else panic("sign_in only gives ids that are numbers"))
 }
@@ -129,14 +131,19 @@ pub fn visible_works(member: Member) -> Rows<Works> {
   if member.role == :tutor { return Works.rows().read_only() }
   Works.rows().read_only().where_any([
     "id in (select maker.work_id from {makers()} where maker.student_id = {member.id})",
-    "team_id in (select seat.team_id from {seats()} where seat.student_id = {member.id})",
+    is_draft_held_by(member.id),
   ])
 }
 
+fn is_draft_held_by(student_id: PersonId) -> sql.Where<Works> {
+  """
+    submitted_at is null
+    and team_id in (select seat.team_id from {seats()} where seat.student_id = {student_id})
+    """
+}
+
 pub fn team_drafts(student: Student) -> Writable<Works, Everyone> {
-  Works.rows().restrict_to(
-    "team_id in (select seat.team_id from {seats()} where seat.student_id = {student.id})"
-  )
+  Works.rows().where(is_draft_held_by(student.id))
 }
 
 pub data Usage is Row { in_project: Int, by_student: Int }
@@ -155,3 +162,22 @@ pub fn makers() -> Rows<Makers> { Makers.rows().read_only() }
 pub fn makers_of_team_drafts(student: Student) -> Writable<Makers, Everyone> {
   Makers.rows().restrict_to("work_id in (select work.id from {team_drafts(student)})")
 }
+
+// ## Marks
+
+pub type Marks {}
+
+Marks is tables.Shared {
+  name = "mark"
+  fixed = ["work_id"]
+}
+
+// A student sees only the marks of their own work.
+pub fn visible_marks(member: Member) -> Rows<Marks> {
+  if member.role == :tutor { return Marks.rows().read_only() }
+  Marks.rows()
+    .read_only()
+    .where("work_id in (select maker.work_id from {makers()} where maker.student_id = {member.id})")
+}
+
+pub fn marks_for_tutor(_: Tutor) -> Writable<Marks, Everyone> { Marks.rows() }

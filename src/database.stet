@@ -91,5 +91,22 @@ pub Migrations is db.Schema {
     ),
     db_rules.on_update("credit_is_final", "maker", "false"),
     db_rules.on_delete("credit_is_kept", "maker", "false"),
+    // A mark has its own table, so that a submitted work's row never has to change.
+    db.step(
+      "submit_and_mark",
+      """
+        alter table work add column submitted_at timestamptz;
+        create table mark (
+          work_id bigint primary key references work,
+          points bigint not null check (points between 0 and 100))
+        """,
+    ),
+    db_rules.on_update("submitted_work_is_final", "work", "old.submitted_at is null"),
+    db_rules.on_insert(
+      "only_drafts_gain_makers",
+      "maker",
+      "exists (select 1 from work where id = new.work_id and submitted_at is null)",
+    ),
+    db_rules.on_delete("mark_is_kept", "mark", "false"),
   ]
 }

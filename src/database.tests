@@ -4,7 +4,7 @@ import sql
 import server/db { Db }
 import server/scenarios
 import server/test_db
-import ./studio { with_class }
+import ./studio { ann, mark, with_class }
 
 with scenarios
 
@@ -28,5 +28,17 @@ test "the database keeps each student on exactly one team of each project" {
     expect refusal("insert into project (name) values ('Ink')").contains("project_seats_everyone")
     expect refusal("insert into person (name, role) values ('gus', 'student')")
       .contains("student_is_seated")
+  })
+}
+
+test "the database keeps submitted work, its authors and its mark" {
+  with_class(class => {
+    expect mark(class.sketch([ann]), 70).status() == 204
+    expect refusal("update work set team_id = 2").contains("submitted_work_is_final")
+    expect refusal("update work set submitted_at = null").contains("submitted_work_is_final")
+    expect refusal("insert into maker values (1, 3)").contains("only_drafts_gain_makers")
+    expect refusal("update maker set student_id = 3").contains("credit_is_final")
+    expect refusal("delete from maker").contains("credit_is_kept")
+    expect refusal("delete from mark").contains("mark_is_kept")
   })
 }

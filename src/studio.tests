@@ -79,3 +79,18 @@ pub fn Class.credit(self, caller: Int, work: Int, student: Int) -> Reply {
 pub fn makers(work: Int) -> List<Int> {
   json.decode<List<Int>>(tutor().get("/works/{work}").json_at("maker_ids"))
 }
+
+pub fn Class.submit(self, caller: Int, work: Int, version: Int = 1) -> Reply {
+  @by(caller).post("/works/{work}/submit", json.object().put("version", version).finish())
+}
+
+// Like `draft`, and submits it.
+pub fn Class.sketch(self, teammates: [Int]) -> Int {
+  id = @draft(teammates)
+  expect @submit(teammates[0], id).status() == 204
+  id
+}
+
+pub fn mark(work: Int, points: Int) -> Reply {
+  tutor().put("/works/{work}/mark", json.object().put("mark", points).finish())
+}

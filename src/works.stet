@@ -1,4 +1,5 @@
-// A work starts as a draft, which its team edits. Whoever helps is one of its makers.
+// A work starts as a draft, which its team edits. Whoever helps is one of its makers, and
+// once it's submitted, those are its authors for good.
 import error
 import json { Json }
 import sql { Row, Rows }
@@ -6,7 +7,7 @@ import server/db { Page, Tx }
 import server/http { Created }
 import server/row
 import server/verbs { Verbs }
-import ./access { Member, Student, Usage }
+import ./access { Member, Student, Tutor, Usage }
 import ./ids { PersonId, ProjectId, TeamId, WorkId }
 import ./inputs { Name, Paging }
 
@@ -22,6 +23,7 @@ pub fn add_routes(edit router: http.Router<Text>) {
   router.read("GET /works/:id", show_work)
   router.change("PUT /works/:id", edit_draft)
   router.change("POST /works/:id/makers", credit_teammate)
+  router.change("POST /works/:id/submit", submit)
 }
 
 // ## Reading
@@ -35,6 +37,8 @@ pub data Work is Row {
   body: Text,
   version: Int,
   maker_ids: List<PersonId>,
+  submitted_at: Moment?,
+  mark: Int?,
 }
 
 pub Work is Json { writes_null = true }
@@ -42,10 +46,11 @@ pub Work is Json { writes_null = true }
 pub fn seen_by(member: Member) -> Rows<Work> {
   """
     select work.id, work.project_id, work.team_id, team.name as team_name,
-      work.title, work.body, work.version,
+      work.title, work.body, work.version, work.submitted_at, mark.points as mark,
       array(select student_id from {access.makers()} where work_id = work.id order by student_id)
         as maker_ids
     from {access.visible_works(member)} join {access.teams()} on team.id = work.team_id
+      left join {access.visible_marks(member)} on mark.work_id = work.id
     """
 }
 
@@ -54,6 +59,15 @@ fn show_work(member: Member, id: WorkId) -> Work { error.found(db.find<Work>(see
 fn list_works(member: Member, edit tx: Tx, id: ProjectId, paging: Paging) -> Page<Work> {
   _ = error.found(tx.one<ProjectId>("select id from {access.projects()} where id = {id}"))
   tx.page<Work>(seen_by(member).where("project_id = {id}"), "id", paging.page())
+}
+
+pub fn find_submitted(tutor: Tutor, edit tx: Tx, id: WorkId) -> Work {
+  work = error.found(tx.find<Work>(seen_by(access.tutor_as_member(tutor)), id))
+  if work.submitted_at is none {
+    fail error.conflict("it's still a draft", code: "not_submitted")
+  }
+
+  work
 }
 
 // ## Drafts
@@ -87,11 +101,7 @@ fn start_draft(student: Student, edit tx: Tx, id: ProjectId, new: NewDraft) -> C
 data Edit is Json { version: Int, title: Name, body: Body }
 
 fn edit_draft(student: Student, edit tx: Tx, id: WorkId, edited: Edit) -> Saved {
-  draft = find_team_draft(student, edit tx, id)
-  if edited.version != draft.version {
-    fail error.conflict("the draft has been edited since you read it", code: "stale_version")
-  }
-
+  check_version(find_team_draft(student, edit tx, id), edited.version)
   credit(student, edit tx, id, student.id)
   row.required(tx.execute_one<Saved>("""
     update {access.team_drafts(student)}
@@ -113,9 +123,22 @@ fn credit_teammate(student: Student, edit tx: Tx, id: WorkId, teammate: Credit) 
   credit(student, edit tx, id, teammate.student_id)
 }
 
+data Submit is Json { version: Int }
+
+fn submit(student: Student, edit tx: Tx, id: WorkId, sent: Submit) {
+  draft = find_team_draft(student, edit tx, id)
+  check_is_maker(student, draft)
+  check_version(draft, sent.version)
+  tx.must_change("update {access.team_drafts(student)} set submitted_at = now() where id = {id}")
+}
+
 // Fails unless it's a draft that the student's team holds.
 fn find_team_draft(student: Student, edit tx: Tx, id: WorkId) -> Work {
   work = error.found(tx.find<Work>(seen_by(student.as_member()), id))
+  if work.submitted_at is not none {
+    fail error.conflict("it has been submitted", code: "submitted")
+  }
+
   if team_of(edit tx, work.project_id, student.id) != work.team_id {
     fail error.forbidden("the draft is with another team", code: "other_team")
   }
@@ -126,6 +149,12 @@ fn find_team_draft(student: Student, edit tx: Tx, id: WorkId) -> Work {
 fn check_is_maker(student: Student, draft: Work) {
   if not draft.maker_ids.has(student.id) {
     fail error.forbidden("you haven't contributed to this draft", code: "not_a_maker")
+  }
+}
+
+fn check_version(draft: Work, version: Int) {
+  if version != draft.version {
+    fail error.conflict("the draft has been edited since you read it", code: "stale_version")
   }
 }
 

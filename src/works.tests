@@ -52,3 +52,18 @@ test "of two edits at once, one is refused, so neither is silently lost" {
     expect makers(id).has(bo) == (statuses[1] == 200)
   })
 }
+
+test "a maker submits the version that they read, and then nothing in it changes" {
+  with_class(class => {
+    id = class.draft([ann])
+    expect class.submit(bo, id).text_at("code") == "not_a_maker"
+    expect class.submit(ann, id, version: 2).text_at("code") == "stale_version"
+    expect class.submit(ann, id).status() == 204
+
+    expect class.submit(ann, id).text_at("code") == "submitted"
+    expect class.by(ann).put("/works/{id}", first_edit).text_at("code") == "submitted"
+    expect class.credit(ann, id, bo).text_at("code") == "submitted"
+    expect class.by(bo).get("/works/{id}").status() == 404
+    expect makers(id) == [ann]
+  })
+}
