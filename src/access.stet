@@ -126,12 +126,13 @@ Makers is tables.Shared {
   fixed = ["work_id", "student_id"]
 }
 
-// A student sees what they helped make, and their team's drafts.
+// A student sees what they helped make, their team's drafts, and what they're to critique.
 pub fn visible_works(member: Member) -> Rows<Works> {
   if member.role == :tutor { return Works.rows().read_only() }
   Works.rows().read_only().where_any([
     "id in (select maker.work_id from {makers()} where maker.student_id = {member.id})",
     is_draft_held_by(member.id),
+    "id in (select critique.work_id from {visible_critiques(member)})",
   ])
 }
 
@@ -181,3 +182,19 @@ pub fn visible_marks(member: Member) -> Rows<Marks> {
 }
 
 pub fn marks_for_tutor(_: Tutor) -> Writable<Marks, Everyone> { Marks.rows() }
+
+// ## Critiques
+
+pub type Critiques {}
+
+Critiques is tables.Shared {
+  name = "critique"
+  fixed = ["project_id", "work_id"]
+}
+
+pub fn visible_critiques(member: Member) -> Rows<Critiques> {
+  if member.role == :tutor { return Critiques.rows().read_only() }
+  Critiques.rows().read_only().where("critic_id = {member.id}")
+}
+
+pub fn critiques_for_tutor(_: Tutor) -> Writable<Critiques, Everyone> { Critiques.rows() }

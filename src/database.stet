@@ -108,5 +108,29 @@ pub Migrations is db.Schema {
       "exists (select 1 from work where id = new.work_id and submitted_at is null)",
     ),
     db_rules.on_delete("mark_is_kept", "mark", "false"),
+    db.step(
+      "create_critique",
+      """
+        create table critique (
+          id bigserial primary key,
+          project_id bigint not null,
+          work_id bigint not null references work,
+          critic_id bigint not null,
+          is_written boolean not null default false,
+          unique (work_id, critic_id),
+          foreign key (project_id, critic_id) references seat (project_id, student_id));
+        create index critique_by_project on critique (project_id, id);
+        create index critique_by_critic on critique (critic_id, project_id)
+        """,
+    ),
+    db_rules.always(
+      "critic_is_no_maker",
+      "critique",
+      """
+        not exists (
+          select 1 from maker
+          where maker.work_id = critique.work_id and maker.student_id = critique.critic_id)
+        """,
+    ),
   ]
 }

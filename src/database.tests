@@ -4,7 +4,7 @@ import sql
 import server/db { Db }
 import server/scenarios
 import server/test_db
-import ./studio { ann, mark, with_class }
+import ./studio { ann, assign_to, cy, mark, with_class }
 
 with scenarios
 
@@ -40,5 +40,14 @@ test "the database keeps submitted work, its authors and its mark" {
     expect refusal("update maker set student_id = 3").contains("credit_is_final")
     expect refusal("delete from maker").contains("credit_is_kept")
     expect refusal("delete from mark").contains("mark_is_kept")
+  })
+}
+
+test "the database keeps a maker from being their own critic" {
+  with_class(class => {
+    expect assign_to(cy, class.sketch([ann])).status() == 201
+    expect refusal("update critique set critic_id = 2").contains("critic_is_no_maker")
+    expect refusal("insert into critique (project_id, work_id, critic_id) values (1, 1, 2)")
+      .contains("critic_is_no_maker")
   })
 }

@@ -18,3 +18,7 @@ pub TeamId is Row
 pub type WorkId = distinct Int
 pub WorkId is Json
 pub WorkId is Row
+
+pub type CritiqueId = distinct Int
+pub CritiqueId is Json
+pub CritiqueId is Row

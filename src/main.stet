@@ -9,6 +9,7 @@ import server/config
 import server/db { Db }
 import server/http
 import ./access { Role }
+import ./critiques
 import ./database
 import ./marks
 import ./people
@@ -20,6 +21,7 @@ fn add_routes(edit router: http.Router<Text>) {
   projects.add_routes(edit router)
   works.add_routes(edit router)
   marks.add_routes(edit router)
+  critiques.add_routes(edit router)
   router.health("/healthz", () => true)
 }
 

@@ -9,6 +9,7 @@ import server/verbs { Verbs }
 import ./access { Member, Tutor }
 import ./ids { PersonId, ProjectId, TeamId }
 import ./inputs { Name, Paging }
+import ./seating { Seats }
 
 pub fn add_routes(edit router: http.Router<Text>) {
   router.read("GET /projects", list_projects)
@@ -26,12 +27,16 @@ fn list_projects(_: Member, paging: Paging) -> Page<Project> {
   db.page<Project>(access.projects(), "id", paging.page())
 }
 
+pub fn find(edit tx: Tx, id: ProjectId) -> Project {
+  error.found(tx.find<Project>(access.projects(), id))
+}
+
 data Team is Json, Row { id: TeamId, name: Text, student_ids: List<PersonId> }
 data ProjectView is Json { id: ProjectId, name: Text, teams: List<Team> }
 
 // A team that nobody is on has ended, so it's left out.
 fn show_project(_: Member, edit tx: Tx, id: ProjectId) -> ProjectView {
-  project = error.found(tx.find<Project>(access.projects(), id))
+  project = find(edit tx, id)
   teams = tx.all<Team>("""
     select team.id, team.name, array_agg(seat.student_id order by seat.student_id) as student_ids
     from {access.teams()} join {access.seats()} on seat.team_id = team.id
@@ -93,4 +98,10 @@ pub fn seat_newcomer(tutor: Tutor, edit tx: Tx, student_id: PersonId) {
 
   seats = openings.map(at => Seat { project_id: at.project_id, student_id, team_id: at.team_id })
   _ = tx.insert_all(access.seats_for_tutor(tutor), seats)
+}
+
+// They're in the order in which the students joined the class.
+pub fn load_seats(edit tx: Tx, id: ProjectId) -> Seats {
+  seats = tx.all<Seat>("select * from {access.seats()} where project_id = {id} order by student_id")
+  Map.of(seats, seat => (seat.student_id, seat.team_id))
 }

@@ -94,3 +94,7 @@ pub fn Class.sketch(self, teammates: [Int]) -> Int {
 pub fn mark(work: Int, points: Int) -> Reply {
   tutor().put("/works/{work}/mark", json.object().put("mark", points).finish())
 }
+
+pub fn assign_to(critic: Int, work: Int) -> Reply {
+  tutor().post("/works/{work}/critiques", json.object().put("critic_id", critic).finish())
+}

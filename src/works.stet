@@ -10,6 +10,7 @@ import server/verbs { Verbs }
 import ./access { Member, Student, Tutor, Usage }
 import ./ids { PersonId, ProjectId, TeamId, WorkId }
 import ./inputs { Name, Paging }
+import ./projects
 
 // A regrouping reads all of a project's works at once.
 const max_works_in_project = 2_000
@@ -57,7 +58,7 @@ pub fn seen_by(member: Member) -> Rows<Work> {
 fn show_work(member: Member, id: WorkId) -> Work { error.found(db.find<Work>(seen_by(member), id)) }
 
 fn list_works(member: Member, edit tx: Tx, id: ProjectId, paging: Paging) -> Page<Work> {
-  _ = error.found(tx.one<ProjectId>("select id from {access.projects()} where id = {id}"))
+  _ = projects.find(edit tx, id)
   tx.page<Work>(seen_by(member).where("project_id = {id}"), "id", paging.page())
 }
 

@@ -1,0 +1,79 @@
+// A tutor assigns a student to critique a submitted work.
+import error
+import json { Json }
+import sql { Row }
+import server/db { Page, Tx }
+import server/http { Created }
+import server/row
+import server/verbs { Verbs }
+import ./access { Member, Tutor }
+import ./critics { Critique, Loads, Submission }
+import ./ids { CritiqueId, PersonId, ProjectId, WorkId }
+import ./inputs { Paging }
+import ./projects
+import ./works
+
+// A regrouping reads all of a project's critiques at once.
+const max_critiques_of_work = 5
+
+pub fn add_routes(edit router: http.Router<Text>) {
+  router.query("GET /projects/:id/critiques", list_critiques)
+  router.change("POST /works/:id/critiques", assign)
+}
+
+data Assignment is Json, Row {
+  id: CritiqueId,
+  work_id: WorkId,
+  critic_id: PersonId,
+  is_written: Bool,
+}
+
+fn list_critiques(member: Member, edit tx: Tx, id: ProjectId, paging: Paging) -> Page<Assignment> {
+  _ = projects.find(edit tx, id)
+  tx.page<Assignment>(
+    access.visible_critiques(member).where("project_id = {id}"),
+    "id",
+    paging.page(),
+  )
+}
+
+// With no critic, the service chooses one.
+data NewAssignment is Json { critic_id: PersonId? = none }
+
+fn assign(tutor: Tutor, edit tx: Tx, id: WorkId, new: NewAssignment) -> Created<Assignment> {
+  work = works.find_submitted(tutor, edit tx, id)
+  rows = access.critiques_for_tutor(tutor)
+  critiques = tx.all<Critique>("select id, critic_id, is_written from {rows} where work_id = {id}")
+  if critiques.size >= max_critiques_of_work {
+    fail error.conflict("a work has at most {max_critiques_of_work} critiques", code: "too_many")
+  }
+
+  seats = projects.load_seats(edit tx, work.project_id)
+  candidates = Submission { author_ids: work.maker_ids, critiques }.candidates(seats)
+  critic_id = new.critic_id
+    else critics.least_busy(candidates, load_loads(tutor, edit tx, work.project_id))
+    else fail error.conflict("no student can critique this work", code: "no_critic")
+
+  if not candidates.has(critic_id) {
+    fail error.conflict(
+      "a critic must be a student whose team has none of the work's authors, and who isn't assigned to it yet",
+      code: "not_eligible",
+    )
+  }
+
+  Created(row.required(tx.execute_one<Assignment>("""
+    insert into {rows} (project_id, work_id, critic_id) values ({work.project_id}, {id}, {critic_id})
+    returning *
+    """)))
+}
+
+data Load is Row { critic_id: PersonId, critiques: Int }
+
+pub fn load_loads(tutor: Tutor, edit tx: Tx, project_id: ProjectId) -> Loads {
+  loads = tx.all<Load>("""
+    select critic_id, count(*) as critiques from {access.critiques_for_tutor(tutor)}
+    where project_id = {project_id} group by critic_id
+    """)
+
+  Map.of(loads, load => (load.critic_id, load.critiques))
+}
