@@ -1,5 +1,177 @@
-// Who is on which of a project's teams.
+// Who is on which of a project's teams, and the ways in which a tutor changes that.
+import json { Json }
 import ./ids { PersonId, TeamId }
 
 // Each student's team. A team lasts for as long as somebody is on it.
 pub type Seats = Map<PersonId, TeamId>
+
+pub data Move is Json { student_id: PersonId, team_id: TeamId }
+
+// Whoever `moves` leaves out goes to the smallest of the other teams.
+pub data Dissolve is Json { team_id: TeamId, moves: List<Move> = [] }
+
+pub data Combine is Json { team_id: TeamId, into_team_id: TeamId }
+pub data Split { team_id: TeamId, student_ids: List<PersonId>, new_team_id: TeamId }
+
+pub type Change = move(Move) | dissolve(Dissolve) | combine(Combine) | split(Split)
+
+pub table Refusal | reason: Literal {
+  no_such_student | "that isn't a student in this project"
+  no_such_team    | "that team has ended, or isn't in this project"
+  not_on_team     | "a student isn't on the team that they're to leave"
+  named_twice     | "a student is named twice"
+  same_team       | "students have to go to a different team"
+  last_team       | "a project's last team can't be dissolved"
+  not_a_split     | "a split must leave somebody on each team"
+}
+
+pub fn reseat(seats: Seats, change: Change) -> Seats {
+  // Nobody is left without a team, and nobody else gets one.
+  claim if succeeds {
+    every student: PersonId { result.has(student) == seats.has(student) }
+  }
+
+  match change {
+    :move(how) => move(seats, how)
+    :dissolve(how) => dissolve(seats, how)
+    :combine(how) => combine(seats, how)
+    :split(how) => split(seats, how)
+  }
+}
+
+fn has_team(seats: Seats, team: TeamId) -> Bool { seats.any((_, each_team) => each_team == team) }
+
+fn members(seats: Seats, team: TeamId) -> List<PersonId> {
+  claim every student: PersonId { result.has(student) == (seats.get(student) == team) }
+
+  seats.keys().filter(student => seats[student] == team)
+}
+
+fn with_seated(seats: Seats, students: [PersonId], team: TeamId) -> Seats {
+  claim every student: PersonId {
+    result.get(student) == if students.has(student) { some(team) } else { seats.get(student) }
+  }
+
+  var after = copy seats
+  for student in students { after[student] = team }
+  after
+}
+
+fn move(seats: Seats, how: Move) -> Seats {
+  claim succeeds == (seats.has(how.student_id) and has_team(seats, how.team_id))
+  claim if succeeds {
+    every student: PersonId {
+      result.get(student)
+        == if student == how.student_id { some(how.team_id) } else { seats.get(student) }
+    }
+  }
+
+  if not seats.has(how.student_id) { fail Refusal.no_such_student }
+  if not has_team(seats, how.team_id) { fail Refusal.no_such_team }
+  with_seated(seats, [how.student_id], how.team_id)
+}
+
+fn combine(seats: Seats, how: Combine) -> Seats {
+  claim succeeds
+    == (has_team(seats, how.team_id)
+      and has_team(seats, how.into_team_id)
+      and how.team_id != how.into_team_id)
+  claim if succeeds {
+    every student: PersonId {
+      result.get(student)
+        == if seats.get(student) == how.team_id {
+          some(how.into_team_id)
+        } else {
+          seats.get(student)
+        }
+    }
+  }
+
+  if not has_team(seats, how.team_id) or not has_team(seats, how.into_team_id) {
+    fail Refusal.no_such_team
+  }
+
+  if how.team_id == how.into_team_id { fail Refusal.same_team }
+  with_seated(seats, members(seats, how.team_id), how.into_team_id)
+}
+
+fn split(seats: Seats, how: Split) -> Seats {
+  claim if succeeds {
+    every student: PersonId {
+      if how.student_ids.has(student) {
+        seats.get(student) == how.team_id and result.get(student) == how.new_team_id
+      } else {
+        result.get(student) == seats.get(student)
+      }
+    }
+  }
+
+  team = members(seats, how.team_id)
+  if team.is_empty() { fail Refusal.no_such_team }
+  check_leavers(team, how.student_ids)
+  if not 0 < how.student_ids.size < team.size { fail Refusal.not_a_split }
+  with_seated(seats, how.student_ids, how.new_team_id)
+}
+
+// Only that team's members have moved, and only to teams that were already there.
+spec fn only_spreads(before: Seats, after: Seats, team: TeamId) -> Bool {
+  every student: PersonId {
+    if before.get(student) == team {
+      after.get(student) is some(new_team) and has_team(before, new_team)
+    } else {
+      after.get(student) == before.get(student)
+    }
+  }
+}
+
+fn dissolve(seats: Seats, how: Dissolve) -> Seats {
+  claim if succeeds { only_spreads(seats, result, how.team_id) }
+  claim if succeeds {
+    every student: PersonId { result.get(student) != how.team_id }
+  }
+
+  team = members(seats, how.team_id)
+  if team.is_empty() { fail Refusal.no_such_team }
+  check_leavers(team, how.moves.map(named => named.student_id))
+
+  var after = copy seats
+  for named in how.moves {
+    invariant only_spreads(seats, after, how.team_id)
+
+    if named.team_id == how.team_id { fail Refusal.same_team }
+    if not has_team(seats, named.team_id) { fail Refusal.no_such_team }
+    after[named.student_id] = named.team_id
+  }
+
+  for at, student in team {
+    invariant only_spreads(seats, after, how.team_id)
+    invariant every done in team[..at] { after.get(done) != how.team_id }
+
+    if after[student] == how.team_id {
+      after[student] = smallest_team_but(after, how.team_id) else fail Refusal.last_team
+    }
+  }
+
+  after
+}
+
+fn check_leavers(team: [PersonId], leavers: [PersonId]) {
+  claim if succeeds {
+    every student in leavers { team.has(student) }
+  }
+
+  if Set.of(leavers).size != leavers.size { fail Refusal.named_twice }
+  if not leavers.all(student => team.has(student)) { fail Refusal.not_on_team }
+}
+
+// A tie goes to the oldest team.
+fn smallest_team_but(seats: Seats, excluded: TeamId) -> TeamId? {
+  claim if result is some(team) { team != excluded and has_team(seats, team) }
+
+  var sizes = Map<TeamId, Int>()
+  for _, team in seats {
+    if team != excluded { sizes.increment(team) }
+  }
+
+  sizes.keys().min_by(team => (sizes[team], team))
+}
