@@ -24,6 +24,8 @@
 - A new project's teams must have every student exactly once. A student who joins the class later is
   put on the smallest team of each project, or the oldest of those.
 - A team ends when nobody is left on it. Its name can't be used again in that project.
+- When a team is dissolved, the members that the tutor names move first. The rest go one at a time
+  to the smallest team, or the oldest of those.
 - A draft's contributors are whoever started it, edited it, or was credited by a contributor on the
   same team. Credit is never taken away. Only the team that holds a draft can change it.
 - Any contributor on that team can submit it. It then keeps that team's name, and can't be edited.

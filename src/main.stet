@@ -14,6 +14,7 @@ import ./database
 import ./marks
 import ./people
 import ./projects
+import ./regroup
 import ./works
 
 fn add_routes(edit router: http.Router<Text>) {
@@ -22,6 +23,7 @@ fn add_routes(edit router: http.Router<Text>) {
   works.add_routes(edit router)
   marks.add_routes(edit router)
   critiques.add_routes(edit router)
+  regroup.add_routes(edit router)
   router.health("/healthz", () => true)
 }
 

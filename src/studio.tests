@@ -98,3 +98,26 @@ pub fn mark(work: Int, points: Int) -> Reply {
 pub fn assign_to(critic: Int, work: Int) -> Reply {
   tutor().post("/works/{work}/critiques", json.object().put("critic_id", critic).finish())
 }
+
+// These regroup project 1.
+pub fn move_student(student: Int, team: Int) -> Reply {
+  tutor().post("/projects/1/move", json.encode(Move { student_id: student, team_id: team }))
+}
+
+data Move is Json { student_id: Int, team_id: Int }
+
+pub fn dissolve_team(team: Int, named: [(Int, Int)] = []) -> Reply {
+  moves = named.map(((student_id, team_id)) => Move { student_id, team_id })
+  tutor()
+    .post("/projects/1/dissolve", json.object().put("team_id", team).put("moves", moves).finish())
+}
+
+pub fn combine_teams(team: Int, into: Int) -> Reply {
+  body = json.object().put("team_id", team).put("into_team_id", into)
+  tutor().post("/projects/1/combine", body.finish())
+}
+
+pub fn split_team(team: Int, students: List<Int>, name: Str) -> Reply {
+  body = json.object().put("team_id", team).put("student_ids", students).put("name", name)
+  tutor().post("/projects/1/split", body.finish())
+}

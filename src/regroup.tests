@@ -1,0 +1,64 @@
+import tasks
+import server/scenarios
+import ./studio {
+  ann, blue, bo, combine_teams, cy, di, dissolve_team, ed, flo, green, makers, mark, move_student,
+  red, split_team, start_project, teams, tutor, with_class,
+}
+
+with scenarios
+
+test "a tutor moves, combines, splits and dissolves, in one project alone" {
+  with_class(class => {
+    _ = start_project([[ann, cy, ed], [bo, di, flo]])
+    expect class.by(ann).post("/projects/1/move", `{"student_id":2,"team_id":2}`).status() == 403
+    expect move_student(ann, green).json_at("moved_students")
+      == `[{"student_id":2,"from_team_id":1,"to_team_id":2}]`
+    expect teams() == [[bo], [ann, cy, di], [ed, flo]]
+
+    expect combine_teams(green, blue).status() == 200
+    expect teams() == [[bo], [ann, cy, di, ed, flo]]
+
+    gold = split_team(blue, [cy, flo], "Gold").int_at("moved_students.0.to_team_id")
+    expect teams() == [[bo], [ann, di, ed], [cy, flo]]
+
+    expect dissolve_team(gold, [(flo, blue)]).status() == 200
+    expect teams() == [[bo, cy], [ann, di, ed, flo]]
+    expect teams(2) == [[ann, cy, ed], [bo, di, flo]]
+  })
+}
+
+test "a refused regrouping changes nothing" {
+  with_class(_ => {
+    elsewhere = start_project([[ann, bo, cy, di, ed, flo]]).int_at("team_ids.0")
+    expect move_student(ann, elsewhere).text_at("code") == "no_such_team"
+    expect move_student(1, red).text_at("code") == "no_such_student"
+    expect dissolve_team(red, [(ann, green), (bo, elsewhere)]).text_at("code") == "no_such_team"
+    expect split_team(red, [ann], "Blue").text_at("code") == "name_taken"
+    expect split_team(red, [ann, bo], "Gold").text_at("code") == "not_a_split"
+    expect tutor().post("/projects/9/dissolve", `{"team_id":1}`).status() == 404
+    expect teams() == [[ann, bo], [cy, di], [ed, flo]]
+    expect split_team(red, [ann], "Gold").status() == 200
+  })
+}
+
+test "submitted work keeps its authors, its team's name and its mark" {
+  with_class(class => {
+    id = class.sketch([ann, bo])
+    _ = mark(id, 70)
+    before = class.by(ann).get("/works/{id}").body
+    _ = (move_student(cy, red), move_student(ann, blue), dissolve_team(red))
+    expect class.by(ann).get("/works/{id}").body == before
+    expect makers(id) == [ann, bo]
+  })
+}
+
+test "two tutors who combine the same teams in opposite ways leave one team" {
+  with_class(_ => {
+    (one, other) = simulate(only: [], () => {
+      tasks.all(() => combine_teams(red, green).status(), () => combine_teams(green, red).status())
+    })
+
+    expect [one, other].sorted() == [200, 409]
+    expect teams() == [[ann, bo, cy, di], [ed, flo]]
+  })
+}
