@@ -9,4 +9,5 @@ limits src/main.stet
   only src/access may use server/tables
   only src/marks may use src/access.marks_for_tutor
   only src/works may use src/access.team_drafts, src/access.makers_of_team_drafts
+  only src/regroup may use src/access.drafts_to_pass
   nobody may use db.unchecked

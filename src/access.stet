@@ -147,6 +147,10 @@ pub fn team_drafts(student: Student) -> Writable<Works, Everyone> {
   Works.rows().where(is_draft_held_by(student.id))
 }
 
+pub fn drafts_to_pass(_: Tutor) -> Writable<Works, Everyone> {
+  Works.rows().where("submitted_at is null")
+}
+
 pub data Usage is Row { in_project: Int, by_student: Int }
 
 // The quotas count works that the student can't see.

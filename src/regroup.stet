@@ -5,7 +5,8 @@ import server/db { Tx }
 import server/http
 import server/verbs { Verbs }
 import ./access { Tutor }
-import ./ids { PersonId, ProjectId, TeamId }
+import ./custody { Draft }
+import ./ids { PersonId, ProjectId, TeamId, WorkId }
 import ./inputs { Name }
 import ./projects
 import ./seating { Change, Combine, Dissolve, Move, Refusal, Seats, Split }
@@ -18,7 +19,7 @@ pub fn add_routes(edit router: http.Router<Text>) {
 }
 
 // What a regrouping changed.
-data Report is Json { moved_students: List<MovedStudent> }
+data Report is Json { moved_students: List<MovedStudent>, passed_drafts: List<PassedDraft> }
 
 fn move(tutor: Tutor, edit tx: Tx, id: ProjectId, how: Move) -> Report {
   regroup(tutor, edit tx, id, :move(how))
@@ -49,7 +50,9 @@ fn regroup(tutor: Tutor, edit tx: Tx, id: ProjectId, change: Change) -> Report {
     fail error.conflict("{refusal.reason}", code: "{refusal}")
   }
 
-  Report { moved_students: move_students(tutor, edit tx, id, before, after) }
+  moved_students = move_students(tutor, edit tx, id, before, after)
+  passed_drafts = pass_drafts(tutor, edit tx, id, before, after)
+  Report { moved_students, passed_drafts }
 }
 
 // ## Students
@@ -75,4 +78,33 @@ fn move_students(
   }
 
   moved
+}
+
+// ## Drafts
+
+data PassedDraft is Json { work_id: WorkId, from_team_id: TeamId, to_team_id: TeamId }
+
+fn pass_drafts(
+  tutor: Tutor,
+  edit tx: Tx,
+  id: ProjectId,
+  before: Seats,
+  after: Seats,
+) -> List<PassedDraft> {
+  rows = access.drafts_to_pass(tutor)
+  drafts = tx.all<Draft>("""
+    select id, team_id,
+      array(select student_id from {access.makers()} where work_id = work.id) as maker_ids
+    from {rows} where project_id = {id} order by id
+    """)
+
+  var passed = List<PassedDraft>()
+  for draft in drafts {
+    to_team_id = custody.next_team(draft, before, after)
+    if to_team_id == draft.team_id { continue }
+    tx.must_change("update {rows} set team_id = {to_team_id} where id = {draft.id}")
+    passed.push(PassedDraft { work_id: draft.id, from_team_id: draft.team_id, to_team_id })
+  }
+
+  passed
 }

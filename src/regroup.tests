@@ -62,3 +62,30 @@ test "two tutors who combine the same teams in opposite ways leave one team" {
     expect teams() == [[ann, bo, cy, di], [ed, flo]]
   })
 }
+
+test "a draft follows most of its contributors, and one who is left behind keeps their credit" {
+  with_class(class => {
+    _ = move_student(cy, red)
+    id = class.draft([ann, bo, cy])
+    expect move_student(ann, blue).json_at("passed_drafts") == "[]"
+    expect class.submit(ann, id).text_at("code") == "other_team"
+    expect class.by(ed).get("/works/{id}").status() == 404
+
+    expect move_student(bo, blue).json_at("passed_drafts")
+      == `[{"work_id":1,"from_team_id":1,"to_team_id":3}]`
+    expect class.submit(cy, id).text_at("code") == "other_team"
+    expect class.credit(ann, id, ed).status() == 204 and class.submit(ed, id).status() == 204
+    expect makers(id) == [ann, bo, cy, ed]
+    expect class.by(cy).get("/works/{id}").text_at("team_name") == "Blue"
+  })
+}
+
+test "a draft that's started while its maker is moved ends up on their new team" {
+  with_class(class => {
+    (id, status) = simulate(only: [], () => {
+      tasks.all(() => class.draft([ann]), () => move_student(ann, blue).status())
+    })
+
+    expect status == 200 and tutor().get("/works/{id}").int_at("team_id") == blue
+  })
+}

@@ -1,7 +1,4 @@
-// Students count from 0, and each is on the team at their place in the list.
-fn seated(teams: [Int]) -> Seats {
-  Map.of_pairs(List.filled_by(teams.size, at => (PersonId(at), TeamId(teams[at]))))
-}
+import ./seats { seated }
 
 fn after(teams: [Int], change: Change) -> List<Int> {
   reseat(seated(teams), change).values().map(team => Int(team))

@@ -1,0 +1,56 @@
+// Which team holds a draft after a regrouping.
+import sql { Row }
+import ./ids { PersonId, TeamId, WorkId }
+import ./seating { Seats }
+
+pub data Draft is Row { id: WorkId, team_id: TeamId, maker_ids: List<PersonId> }
+
+spec fn headcount(students: [PersonId], team: TeamId, seats: Seats) -> Int {
+  students.count(student => seats.get(student) == team)
+}
+
+// In a tie it stays where it is. If it can't, it follows the most makers from its last team, as
+// when that team is combined into another. Failing that, it goes to the oldest team.
+pub fn next_team(draft: Draft, before: Seats, after: Seats) -> TeamId {
+  require draft.maker_ids.any(maker => after.has(maker))
+
+  // No team has more of its makers.
+  claim every team: TeamId {
+    headcount(draft.maker_ids, team, after) <= headcount(draft.maker_ids, result, after)
+  }
+
+  // It only leaves its team for one that has more of them.
+  claim result == draft.team_id
+    or headcount(draft.maker_ids, result, after) > headcount(draft.maker_ids, draft.team_id, after)
+
+  // It's never stranded where none of its makers can finish it.
+  claim any maker in draft.maker_ids { after.get(maker) == result }
+
+  makers = tally(draft.maker_ids, after)
+  holders = tally(draft.maker_ids.filter(maker => before.get(maker) == draft.team_id), after)
+  makers.keys()
+      .min_by(team => (-makers[team], team != draft.team_id, -(holders.get(team) else 0), team))
+    else panic("a maker has a seat")
+}
+
+// How many of these students are on each team.
+fn tally(students: [PersonId], seats: Seats) -> Map<TeamId, Int> {
+  claim every team: TeamId {
+    (result.get(team) else 0) == headcount(students, team, seats)
+  }
+
+  claim every _, count in result { count > 0 }
+
+  var counts = Map<TeamId, Int>()
+  for at, student in students {
+    invariant every team: TeamId {
+      (counts.get(team) else 0) == headcount(students[..at], team, seats)
+    }
+
+    invariant every _, count in counts { count > 0 }
+
+    if seats.get(student) is some(team) { counts.increment(team) }
+  }
+
+  counts
+}
