@@ -35,3 +35,4 @@
 - A work has one mark, from 0 to 100, which a tutor can correct. Only its authors and tutors see it.
 - Only submitted work is critiqued. When the service chooses a critic, it takes the eligible student
   with the fewest critiques in that project, written or not, and then the first to join the class.
+- Each regrouping tries again to repair the critiques that an earlier one couldn't.

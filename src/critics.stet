@@ -32,6 +32,59 @@ pub fn Submission.candidates(self, seats: Seats) -> List<PersonId> {
   })
 }
 
+spec fn can_stay(critique: Critique, author_ids: [PersonId], seats: Seats) -> Bool {
+  critique.is_written or is_outsider(critique.critic_id, author_ids, seats)
+}
+
+pub fn Submission.needs_new_critic(self, critique: Critique, seats: Seats) -> Bool {
+  claim result == not can_stay(critique, @author_ids, seats)
+
+  if critique.is_written { return false }
+  team = seats.get(critique.critic_id) else return true
+  @author_ids.any(author => seats.get(author) == team)
+}
+
+// Nothing but its critic has changed, and only if that had to, and then to an outsider.
+spec fn is_mended(was: Critique, now: Critique, author_ids: [PersonId], seats: Seats) -> Bool {
+  if can_stay(was, author_ids, seats) { return now == was }
+  now.id == was.id
+    and not now.is_written
+    and (now.critic_id == was.critic_id or is_outsider(now.critic_id, author_ids, seats))
+}
+
+spec fn has_distinct_critics(critiques: [Critique]) -> Bool {
+  every i in 0..critiques.size {
+    every j in 0..i { critiques[i].critic_id != critiques[j].critic_id }
+  }
+}
+
+// Gives each critique that's no longer valid to the least busy student who can take it on.
+pub fn Submission.repair(edit self, seats: Seats, edit loads: Loads) {
+  claim @author_ids == old @author_ids and @critiques.size == (old @critiques).size
+  claim every at, was in old @critiques { is_mended(was, @critiques[at], @author_ids, seats) }
+
+  // An invalid one is only left if nobody can take it on.
+  claim every critique in @critiques {
+    can_stay(critique, @author_ids, seats)
+      or every student: PersonId { not can_take_on(student, self, seats) }
+  }
+
+  // Nobody is given work that they helped make, or the same work twice.
+  claim every at, was in old @critiques {
+    @critiques[at] == was or not @author_ids.has(@critiques[at].critic_id)
+  }
+
+  claim if has_distinct_critics(old @critiques) { has_distinct_critics(@critiques) }
+
+  for at in 0..@critiques.size {
+    if not @needs_new_critic(@critiques[at], seats) { continue }
+    critic_id = least_busy(@candidates(seats), loads) else return
+    loads.get_or_insert(@critiques[at].critic_id, 0) -= 1
+    loads.increment(critic_id)
+    @critiques[at].critic_id = critic_id
+  }
+}
+
 fn teams_of(students: [PersonId], seats: Seats) -> Set<TeamId> {
   claim every team: TeamId {
     result.has(team) == any student in students { seats.get(student) == team }

@@ -1,12 +1,15 @@
 // A tutor changes a project's teams. Each change is one transaction, with all that follows from it.
 import error
 import json { Json }
+import sql { Row }
 import server/db { Tx }
 import server/http
 import server/verbs { Verbs }
 import ./access { Tutor }
+import ./critics { Critique, Submission }
+import ./critiques
 import ./custody { Draft }
-import ./ids { PersonId, ProjectId, TeamId, WorkId }
+import ./ids { CritiqueId, PersonId, ProjectId, TeamId, WorkId }
 import ./inputs { Name }
 import ./projects
 import ./seating { Change, Combine, Dissolve, Move, Refusal, Seats, Split }
@@ -19,7 +22,11 @@ pub fn add_routes(edit router: http.Router<Text>) {
 }
 
 // What a regrouping changed.
-data Report is Json { moved_students: List<MovedStudent>, passed_drafts: List<PassedDraft> }
+data Report is Json {
+  moved_students: List<MovedStudent>,
+  passed_drafts: List<PassedDraft>,
+  critiques: Repairs,
+}
 
 fn move(tutor: Tutor, edit tx: Tx, id: ProjectId, how: Move) -> Report {
   regroup(tutor, edit tx, id, :move(how))
@@ -52,7 +59,7 @@ fn regroup(tutor: Tutor, edit tx: Tx, id: ProjectId, change: Change) -> Report {
 
   moved_students = move_students(tutor, edit tx, id, before, after)
   passed_drafts = pass_drafts(tutor, edit tx, id, before, after)
-  Report { moved_students, passed_drafts }
+  Report { moved_students, passed_drafts, critiques: repair_critiques(tutor, edit tx, id, after) }
 }
 
 // ## Students
@@ -107,4 +114,59 @@ fn pass_drafts(
   }
 
   passed
+}
+
+// ## Critiques
+
+data Reassigned is Json {
+  critique_id: CritiqueId,
+  from_critic_id: PersonId,
+  to_critic_id: PersonId,
+}
+
+// An unrepaired one's critic is an author's teammate, but nobody else can take it on.
+data Repairs is Json { reassigned: List<Reassigned> = [], unrepaired_ids: List<CritiqueId> = [] }
+
+fn repair_critiques(tutor: Tutor, edit tx: Tx, id: ProjectId, seats: Seats) -> Repairs {
+  var repairs = Repairs {}, loads = critiques.load_loads(tutor, edit tx, id)
+  for before in load_critiqued(tutor, edit tx, id) {
+    var work = copy before
+    work.repair(seats, edit loads)
+
+    for at, critique in work.critiques {
+      if work.needs_new_critic(critique, seats) { repairs.unrepaired_ids.push(critique.id) }
+      (from_critic_id, to_critic_id) = (before.critiques[at].critic_id, critique.critic_id)
+      if to_critic_id == from_critic_id { continue }
+      tx.must_change("""
+        update {access.critiques_for_tutor(tutor)} set critic_id = {to_critic_id}
+        where id = {critique.id}
+        """)
+      repairs.reassigned.push(Reassigned { critique_id: critique.id, from_critic_id, to_critic_id })
+    }
+  }
+
+  repairs
+}
+
+data Authors is Row { work_id: WorkId, author_ids: List<PersonId> }
+data CritiqueOf is Row { work_id: WorkId, critique: Critique }
+
+// The works that have a critique still to be written, oldest first.
+fn load_critiqued(tutor: Tutor, edit tx: Tx, id: ProjectId) -> List<Submission> {
+  rows = access.critiques_for_tutor(tutor).where("project_id = {id}")
+  critiqued = tx.all<Authors>("""
+    select work_id, array_agg(student_id) as author_ids from {access.makers()}
+    where work_id in (select critique.work_id from {rows} where not is_written)
+    group by work_id order by work_id
+    """)
+
+  var works = Map.of(critiqued, work => {
+    (work.work_id, Submission { author_ids: work.author_ids, critiques: [] })
+  })
+
+  for found in tx.all<CritiqueOf>("select * from {rows} order by id") {
+    if edit works.get(found.work_id) is some(work) { work.critiques.push(found.critique) }
+  }
+
+  works.values()
 }

@@ -1,8 +1,8 @@
 import tasks
 import server/scenarios
 import ./studio {
-  ann, blue, bo, combine_teams, cy, di, dissolve_team, ed, flo, green, makers, mark, move_student,
-  red, split_team, start_project, teams, tutor, with_class,
+  ann, assign_to, blue, critic_ids, bo, combine_teams, cy, di, dissolve_team, ed, flo, green,
+  makers, mark, move_student, red, split_team, start_project, teams, tutor, with_class,
 }
 
 with scenarios
@@ -87,5 +87,47 @@ test "a draft that's started while its maker is moved ends up on their new team"
     })
 
     expect status == 200 and tutor().get("/works/{id}").int_at("team_id") == blue
+  })
+}
+
+test "a critique stays with a student who moves, until they and an author are on one team" {
+  with_class(class => {
+    id = class.sketch([ann, bo])
+    _ = (assign_to(cy, id), assign_to(ed, id))
+    expect move_student(cy, blue).json_at("critiques") == `{"reassigned":[],"unrepaired_ids":[]}`
+    expect move_student(cy, red).json_at("critiques.reassigned")
+      == `[{"critique_id":1,"from_critic_id":4,"to_critic_id":5}]`
+    expect class.by(cy).get("/works/{id}").status() == 404
+    expect class.by(di).get("/works/{id}").status() == 200
+
+    _ = move_student(bo, green)  // This time it's the author who moves.
+    expect critic_ids() == [flo, ed]
+  })
+}
+
+test "a critique that nobody can take over is reported, and repaired by a later regrouping" {
+  with_class(class => {
+    _ = assign_to(cy, class.sketch([ann]))
+    _ = combine_teams(blue, red)
+    expect combine_teams(green, red).json_at("critiques.unrepaired_ids") == "[1]"
+    expect critic_ids() == [cy]
+    expect split_team(red, [flo], "Gold").json_at("critiques.unrepaired_ids") == "[]"
+    expect critic_ids() == [flo]
+  })
+}
+
+test "a critique that's assigned while its critic joins the author isn't left invalid" {
+  with_class(class => {
+    id = class.sketch([ann])
+    (assigned, moved) = simulate(only: [], () => {
+      tasks.all(() => assign_to(cy, id).status(), () => move_student(cy, red).status())
+    })
+
+    expect moved == 200
+    if assigned == 201 {
+      expect critic_ids() == [di]
+    } else {
+      expect assigned == 409 and critic_ids().is_empty()
+    }
   })
 }

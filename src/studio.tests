@@ -121,3 +121,11 @@ pub fn split_team(team: Int, students: List<Int>, name: Str) -> Reply {
   body = json.object().put("team_id", team).put("student_ids", students).put("name", name)
   tutor().post("/projects/1/split", body.finish())
 }
+
+data Assigned is Json { critic_id: Int }
+
+// The critic of each of project 1's critiques, oldest first.
+pub fn critic_ids() -> List<Int> {
+  items = tutor().get("/projects/1/critiques").json_at("items")
+  json.decode<List<Assigned>>(items).map(critique => critique.critic_id)
+}
