@@ -36,3 +36,5 @@
 - Only submitted work is critiqued. When the service chooses a critic, it takes the eligible student
   with the fewest critiques in that project, written or not, and then the first to join the class.
 - Each regrouping tries again to repair the critiques that an earlier one couldn't.
+- Feedback goes to a work's makers or a team's members as they are when it's written. So someone who
+  joins a team or a draft later doesn't get what came before. It names its writer, and is final.

@@ -6,6 +6,7 @@ import json { Json }
 import keys
 import sql { Everyone, Row, Rows, Writable }
 import server/auth
+import server/db { Tx }
 import server/http { SignedIn, Staff }
 import server/tables
 import server/verbs { NoDatabase }
@@ -44,6 +45,24 @@ pub Student is verbs.Caller<Text> {
 pub fn Student.as_member(self) -> Member { Member { id: @id, role: :student } }
 
 pub fn tutor_as_member(tutor: Tutor) -> Member { Member { id: person_id(tutor.id), role: :tutor } }
+
+// The portfolio of the student in the path, which only they and tutors may read.
+pub check Portfolio { pub readonly student_id: PersonId }
+
+pub data OfStudent { id: PersonId }
+
+pub Portfolio is verbs.Caller<Text> {
+  checks = ["that student or a tutor"]
+  fn admit(take by: SignedIn<Text>, given: OfStudent, edit tx: Tx) -> Portfolio {
+    if by.role != Int(Role.tutor) and person_id(by.id) != given.id { fail error.not_found() }
+    check_is_student(edit tx, given.id)
+    Portfolio { student_id: given.id }
+  }
+}
+
+pub fn check_is_student(edit tx: Tx, id: PersonId) {
+  _ = error.found(tx.one<Int>("select id from {people()} where id = {id} and role = 'student'"))
+}
 
 fn person_id(signed_in_as: Str) -> PersonId {
   PersonId(signed_in_as.to_int() else panic("sign_in only gives ids that are numbers"))
@@ -202,3 +221,28 @@ pub fn visible_critiques(member: Member) -> Rows<Critiques> {
 }
 
 pub fn critiques_for_tutor(_: Tutor) -> Writable<Critiques, Everyone> { Critiques.rows() }
+
+pub fn own_critiques(student: Student) -> Writable<Critiques, Everyone> {
+  Critiques.rows().restrict_to("critic_id = {student.id}")
+}
+
+// ## Feedback
+
+pub type Feedback {}
+Feedback is tables.Shared { name = "feedback" }
+
+pub type Recipients {}
+Recipients is tables.Shared { name = "recipient" }
+
+pub fn feedback_by(writer: Member) -> Writable<Feedback, Everyone> {
+  Feedback.rows().restrict_to("writer_id = {writer.id}")
+}
+
+pub fn recipients_chosen_by(writer: Member) -> Writable<Recipients, Everyone> {
+  Recipients.rows().restrict_to("feedback_id in (select feedback.id from {feedback_by(writer)})")
+}
+
+pub fn feedback_in(portfolio: Portfolio) -> Rows<Feedback> {
+  received = Recipients.rows().where("student_id = {portfolio.student_id}")
+  Feedback.rows().read_only().where("id in (select recipient.feedback_id from {received})")
+}

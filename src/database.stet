@@ -132,5 +132,23 @@ pub Migrations is db.Schema {
           where maker.work_id = critique.work_id and maker.student_id = critique.critic_id)
         """,
     ),
+    db.step(
+      "create_feedback",
+      """
+        create table feedback (
+          id bigserial primary key,
+          writer_id bigint not null references person,
+          text text not null,
+          given_at timestamptz not null default now(),
+          work_id bigint references work,
+          critique_id bigint unique references critique,
+          team_id bigint references team);
+        create table recipient (
+          student_id bigint not null references person,
+          feedback_id bigint not null references feedback,
+          primary key (student_id, feedback_id))
+        """,
+    ),
+    db_rules.on_update("written_critique_is_final", "critique", "not old.is_written"),
   ]
 }

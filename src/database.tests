@@ -4,7 +4,7 @@ import sql
 import server/db { Db }
 import server/scenarios
 import server/test_db
-import ./studio { ann, assign_to, cy, mark, with_class }
+import ./studio { ann, assign_to, cy, mark, say, with_class }
 
 with scenarios
 
@@ -49,5 +49,13 @@ test "the database keeps a maker from being their own critic" {
     expect refusal("update critique set critic_id = 2").contains("critic_is_no_maker")
     expect refusal("insert into critique (project_id, work_id, critic_id) values (1, 1, 2)")
       .contains("critic_is_no_maker")
+  })
+}
+
+test "the database keeps a written critique with its critic" {
+  with_class(class => {
+    _ = assign_to(cy, class.sketch([ann]))
+    expect say(class.by(cy), "/critiques/1", "Too dark").status() == 201
+    expect refusal("update critique set critic_id = 5").contains("written_critique_is_final")
   })
 }

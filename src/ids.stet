@@ -22,3 +22,7 @@ pub WorkId is Row
 pub type CritiqueId = distinct Int
 pub CritiqueId is Json
 pub CritiqueId is Row
+
+pub type FeedbackId = distinct Int
+pub FeedbackId is Json
+pub FeedbackId is Row

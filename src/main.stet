@@ -11,6 +11,7 @@ import server/http
 import ./access { Role }
 import ./critiques
 import ./database
+import ./feedback
 import ./marks
 import ./people
 import ./projects
@@ -24,6 +25,7 @@ fn add_routes(edit router: http.Router<Text>) {
   marks.add_routes(edit router)
   critiques.add_routes(edit router)
   regroup.add_routes(edit router)
+  feedback.add_routes(edit router)
   router.health("/healthz", () => true)
 }
 

@@ -129,3 +129,15 @@ pub fn critic_ids() -> List<Int> {
   items = tutor().get("/projects/1/critiques").json_at("items")
   json.decode<List<Assigned>>(items).map(critique => critique.critic_id)
 }
+
+// Gives feedback on whatever is at this path.
+pub fn say(writer: TestClient, path: Str, text: Str) -> Reply {
+  writer.post("{path}/feedback", json.object().put("text", text).finish())
+}
+
+data Heard is Json { text: Text }
+
+pub fn Class.heard(self, student: Int) -> List<Text> {
+  items = @by(student).get("/students/{student}/feedback").json_at("items")
+  json.decode<List<Heard>>(items).map(feedback => feedback.text)
+}

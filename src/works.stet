@@ -62,8 +62,12 @@ fn list_works(member: Member, edit tx: Tx, id: ProjectId, paging: Paging) -> Pag
   tx.page<Work>(seen_by(member).where("project_id = {id}"), "id", paging.page())
 }
 
+pub fn find(member: Member, edit tx: Tx, id: WorkId) -> Work {
+  error.found(tx.find<Work>(seen_by(member), id))
+}
+
 pub fn find_submitted(tutor: Tutor, edit tx: Tx, id: WorkId) -> Work {
-  work = error.found(tx.find<Work>(seen_by(access.tutor_as_member(tutor)), id))
+  work = find(access.tutor_as_member(tutor), edit tx, id)
   if work.submitted_at is none {
     fail error.conflict("it's still a draft", code: "not_submitted")
   }
@@ -135,7 +139,7 @@ fn submit(student: Student, edit tx: Tx, id: WorkId, sent: Submit) {
 
 // Fails unless it's a draft that the student's team holds.
 fn find_team_draft(student: Student, edit tx: Tx, id: WorkId) -> Work {
-  work = error.found(tx.find<Work>(seen_by(student.as_member()), id))
+  work = find(student.as_member(), edit tx, id)
   if work.submitted_at is not none {
     fail error.conflict("it has been submitted", code: "submitted")
   }

@@ -1,0 +1,110 @@
+// Feedback is addressed to students when it's written, and not to a team. So it stays with them
+// wherever they move, and isn't shown to whoever takes their place.
+import error
+import json { Json }
+import sql { Row }
+import unicode
+import server/db { Page, Tx }
+import server/http { Created }
+import server/row
+import server/verbs { Verbs }
+import ./access { Portfolio, Student, Tutor }
+import ./ids { CritiqueId, FeedbackId, PersonId, TeamId, WorkId }
+import ./inputs { Paging }
+import ./works
+
+pub fn add_routes(edit router: http.Router<Text>) {
+  router.change("POST /critiques/:id/feedback", write_critique)
+  router.change("POST /works/:id/feedback", give_to_makers)
+  router.change("POST /teams/:id/feedback", give_to_team)
+  router.change("POST /students/:id/feedback", give_to_student)
+  router.query("GET /students/:id/feedback", list_feedback)
+}
+
+// ## Writing
+
+type Words = Text
+  where it.char_count() <= 4_000 and not unicode.trim(it).is_empty(),
+    "must have 1 to 4,000 characters, and not be blank"
+
+data NewFeedback is Json { text: Words }
+data Given is Json { id: FeedbackId, recipient_ids: List<PersonId> }
+
+// Feedback about none of these is for one student.
+data About { work_id: WorkId? = none, critique_id: CritiqueId? = none, team_id: TeamId? = none }
+
+data Assigned is Row { work_id: WorkId, is_written: Bool }
+
+fn write_critique(
+  student: Student,
+  edit tx: Tx,
+  id: CritiqueId,
+  new: NewFeedback,
+) -> Created<Given> {
+  rows = access.own_critiques(student)
+  critique = error.found(tx.one<Assigned>("select * from {rows} where id = {id}"))
+  if critique.is_written { fail error.conflict("it has been written", code: "written") }
+  tx.must_change("update {rows} set is_written = true where id = {id}")
+
+  critic = student.as_member()
+  work = works.find(critic, edit tx, critique.work_id)
+  give(critic, edit tx, new, About { work_id: work.id, critique_id: id }, work.maker_ids)
+}
+
+fn give_to_makers(tutor: Tutor, edit tx: Tx, id: WorkId, new: NewFeedback) -> Created<Given> {
+  writer = access.tutor_as_member(tutor)
+  work = works.find(writer, edit tx, id)
+  give(writer, edit tx, new, About { work_id: id }, work.maker_ids)
+}
+
+fn give_to_team(tutor: Tutor, edit tx: Tx, id: TeamId, new: NewFeedback) -> Created<Given> {
+  members = tx.all<PersonId>(
+    "select student_id from {access.seats()} where team_id = {id} order by student_id"
+  )
+  if members.is_empty() {
+    fail error.not_found("that team has ended, or never existed")
+  }
+
+  give(access.tutor_as_member(tutor), edit tx, new, About { team_id: id }, members)
+}
+
+fn give_to_student(tutor: Tutor, edit tx: Tx, id: PersonId, new: NewFeedback) -> Created<Given> {
+  access.check_is_student(edit tx, id)
+  give(access.tutor_as_member(tutor), edit tx, new, About {}, [id])
+}
+
+data Recipient is Row { feedback_id: FeedbackId, student_id: PersonId }
+
+fn give(
+  writer: access.Member,
+  edit tx: Tx,
+  new: NewFeedback,
+  about: About,
+  take recipient_ids: List<PersonId>,
+) -> Created<Given> {
+  id = row.required(tx.execute_one<FeedbackId>("""
+    insert into {access.feedback_by(writer)} (writer_id, text, work_id, critique_id, team_id)
+    values ({writer.id}, {new.text}, {about.work_id}, {about.critique_id}, {about.team_id})
+    returning id
+    """))
+
+  recipients = recipient_ids.map(student_id => Recipient { feedback_id: id, student_id })
+  _ = tx.insert_all(access.recipients_chosen_by(writer), recipients)
+  Created(Given { id, recipient_ids })
+}
+
+// ## Reading
+
+pub data Feedback is Json, Row {
+  id: FeedbackId,
+  writer_id: PersonId,
+  text: Text,
+  given_at: Moment,
+  work_id: WorkId?,
+  critique_id: CritiqueId?,
+  team_id: TeamId?,
+}
+
+pub fn list_feedback(portfolio: Portfolio, edit tx: Tx, paging: Paging) -> Page<Feedback> {
+  tx.page<Feedback>(access.feedback_in(portfolio), "id", paging.page())
+}
