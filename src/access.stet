@@ -60,6 +60,8 @@ pub Portfolio is verbs.Caller<Text> {
   }
 }
 
+pub fn Portfolio.owner(self) -> Member { Member { id: @student_id, role: :student } }
+
 pub fn check_is_student(edit tx: Tx, id: PersonId) {
   _ = error.found(tx.one<Int>("select id from {people()} where id = {id} and role = 'student'"))
 }
@@ -128,6 +130,17 @@ pub fn seats() -> Rows<Seats> { Seats.rows().read_only() }
 pub fn projects_for_tutor(_: Tutor) -> Writable<Projects, Everyone> { Projects.rows() }
 pub fn teams_for_tutor(_: Tutor) -> Writable<Teams, Everyone> { Teams.rows() }
 pub fn seats_for_tutor(_: Tutor) -> Writable<Seats, Everyone> { Seats.rows() }
+
+// ## Earlier teams
+
+pub type Departures {}
+Departures is tables.Shared { name = "departure" }
+
+pub fn departures_for_tutor(_: Tutor) -> Writable<Departures, Everyone> { Departures.rows() }
+
+pub fn departures_in(portfolio: Portfolio) -> Rows<Departures> {
+  Departures.rows().read_only().where("student_id = {portfolio.student_id}")
+}
 
 // ## Works
 

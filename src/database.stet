@@ -150,5 +150,16 @@ pub Migrations is db.Schema {
         """,
     ),
     db_rules.on_update("written_critique_is_final", "critique", "not old.is_written"),
+    db.step(
+      "create_departure",
+      """
+        create table departure (
+          id bigserial primary key,
+          student_id bigint not null references person,
+          team_id bigint not null references team,
+          left_at timestamptz not null default now());
+        create index departure_by_student on departure (student_id)
+        """,
+    ),
   ]
 }

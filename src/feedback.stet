@@ -4,13 +4,12 @@ import error
 import json { Json }
 import sql { Row }
 import unicode
-import server/db { Page, Tx }
+import server/db { Tx }
 import server/http { Created }
 import server/row
 import server/verbs { Verbs }
-import ./access { Portfolio, Student, Tutor }
+import ./access { Student, Tutor }
 import ./ids { CritiqueId, FeedbackId, PersonId, TeamId, WorkId }
-import ./inputs { Paging }
 import ./works
 
 pub fn add_routes(edit router: http.Router<Text>) {
@@ -18,10 +17,7 @@ pub fn add_routes(edit router: http.Router<Text>) {
   router.change("POST /works/:id/feedback", give_to_makers)
   router.change("POST /teams/:id/feedback", give_to_team)
   router.change("POST /students/:id/feedback", give_to_student)
-  router.query("GET /students/:id/feedback", list_feedback)
 }
-
-// ## Writing
 
 type Words = Text
   where it.char_count() <= 4_000 and not unicode.trim(it).is_empty(),
@@ -91,20 +87,4 @@ fn give(
   recipients = recipient_ids.map(student_id => Recipient { feedback_id: id, student_id })
   _ = tx.insert_all(access.recipients_chosen_by(writer), recipients)
   Created(Given { id, recipient_ids })
-}
-
-// ## Reading
-
-pub data Feedback is Json, Row {
-  id: FeedbackId,
-  writer_id: PersonId,
-  text: Text,
-  given_at: Moment,
-  work_id: WorkId?,
-  critique_id: CritiqueId?,
-  team_id: TeamId?,
-}
-
-pub fn list_feedback(portfolio: Portfolio, edit tx: Tx, paging: Paging) -> Page<Feedback> {
-  tx.page<Feedback>(access.feedback_in(portfolio), "id", paging.page())
 }

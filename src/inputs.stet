@@ -6,5 +6,7 @@ pub type Name = Text
   where it.char_count() <= 100 and not unicode.trim(it).is_empty(),
     "must have 1 to 100 characters, and not be blank"
 
+pub const max_page_size = 100
+
 // A list's `after` and `limit`, from the query string.
-pub type Paging = owned.Wanted<100>
+pub type Paging = owned.Wanted<max_page_size>

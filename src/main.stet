@@ -14,6 +14,7 @@ import ./database
 import ./feedback
 import ./marks
 import ./people
+import ./portfolios
 import ./projects
 import ./regroup
 import ./works
@@ -26,6 +27,7 @@ fn add_routes(edit router: http.Router<Text>) {
   critiques.add_routes(edit router)
   regroup.add_routes(edit router)
   feedback.add_routes(edit router)
+  portfolios.add_routes(edit router)
   router.health("/healthz", () => true)
 }
 

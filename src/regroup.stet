@@ -81,6 +81,10 @@ fn move_students(
       update {access.seats_for_tutor(tutor)} set team_id = {to_team_id}
       where project_id = {id} and student_id = {student_id}
       """)
+    tx.execute("""
+      insert into {access.departures_for_tutor(tutor)} (student_id, team_id)
+      values ({student_id}, {from_team_id})
+      """)
     moved.push(MovedStudent { student_id, from_team_id, to_team_id })
   }
 
