@@ -15,10 +15,13 @@ import ./projects
 import ./seating { Change, Combine, Dissolve, Move, Refusal, Seats, Split }
 
 pub fn add_routes(edit router: http.Router<Text>) {
-  router.change("POST /projects/:id/move", move)
-  router.change("POST /projects/:id/dissolve", dissolve)
-  router.change("POST /projects/:id/combine", combine)
-  router.change("POST /projects/:id/split", split)
+  // At the quotas, a regrouping may find new critics for 10,000 critiques.
+  router.with(http.Options { cpu: 5s }, group => {
+    group.change("POST /projects/:id/move", move)
+    group.change("POST /projects/:id/dissolve", dissolve)
+    group.change("POST /projects/:id/combine", combine)
+    group.change("POST /projects/:id/split", split)
+  })
 }
 
 // What a regrouping changed.
