@@ -8,6 +8,7 @@ import sql { Everyone, Row, Rows, Writable }
 import server/auth
 import server/db { Tx }
 import server/http { SignedIn, Staff }
+import server/owned
 import server/tables
 import server/verbs { NoDatabase }
 import ./ids { PersonId, ProjectId }
@@ -19,9 +20,7 @@ pub type Role = student | tutor
 pub Role is Json
 pub Role is Row
 
-pub type Tutor = Staff<Text>
-
-// Anyone in the class.
+// Anyone in the class, who is reading.
 pub check Member { pub readonly id: PersonId, role: Role }
 
 pub Member is verbs.Caller<Text> {
@@ -32,19 +31,37 @@ pub Member is verbs.Caller<Text> {
   }
 }
 
+// A route that writes takes a Tutor or a Student, and either has waited for its turn.
+pub check Tutor { pub readonly id: PersonId }
 pub check Student { pub readonly id: PersonId }
+
+pub Tutor is verbs.Caller<Text> {
+  checks = ["tutor"]
+  fn admit(take by: Staff<Text>, _given: (), edit tx: Tx) -> Tutor {
+    take_turn(edit tx)
+    Tutor { id: person_id(by.id) }
+  }
+}
 
 pub Student is verbs.Caller<Text> {
   checks = ["student"]
-  fn admit(take by: SignedIn<Text>, _given: (), edit _tx: NoDatabase) -> Student {
+  fn admit(take by: SignedIn<Text>, _given: (), edit tx: Tx) -> Student {
     if by.role != Int(Role.student) { fail error.forbidden("only a student can do that") }
+    take_turn(edit tx)
     Student { id: person_id(by.id) }
   }
 }
 
+pub fn Tutor.as_member(self) -> Member { Member { id: @id, role: :tutor } }
 pub fn Student.as_member(self) -> Member { Member { id: @id, role: :student } }
 
-pub fn tutor_as_member(tutor: Tutor) -> Member { Member { id: person_id(tutor.id), role: :tutor } }
+type Class {}
+Class is auth.TenantKind { name = "class" }
+
+// The class's writes run one at a time, across all copies of the server, so what a handler has read
+// is still true when it commits. A regrouping reads most of a project, so serializable transactions
+// would keep conflicting in a busy class, and some would give up.
+fn take_turn(edit tx: Tx) { tx.lock(owned.any_tenant<Class>("the class")) }
 
 // The portfolio of the student in the path, which only they and tutors may read.
 pub check Portfolio { pub readonly student_id: PersonId }

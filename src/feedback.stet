@@ -48,7 +48,7 @@ fn write_critique(
 }
 
 fn give_to_makers(tutor: Tutor, edit tx: Tx, id: WorkId, new: NewFeedback) -> Created<Given> {
-  writer = access.tutor_as_member(tutor)
+  writer = tutor.as_member()
   work = works.find(writer, edit tx, id)
   give(writer, edit tx, new, About { work_id: id }, work.maker_ids)
 }
@@ -61,12 +61,12 @@ fn give_to_team(tutor: Tutor, edit tx: Tx, id: TeamId, new: NewFeedback) -> Crea
     fail error.not_found("that team has ended, or never existed")
   }
 
-  give(access.tutor_as_member(tutor), edit tx, new, About { team_id: id }, members)
+  give(tutor.as_member(), edit tx, new, About { team_id: id }, members)
 }
 
 fn give_to_student(tutor: Tutor, edit tx: Tx, id: PersonId, new: NewFeedback) -> Created<Given> {
   access.check_is_student(edit tx, id)
-  give(access.tutor_as_member(tutor), edit tx, new, About {}, [id])
+  give(tutor.as_member(), edit tx, new, About {}, [id])
 }
 
 data Recipient is Row { feedback_id: FeedbackId, student_id: PersonId }

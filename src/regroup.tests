@@ -1,5 +1,5 @@
 import tasks
-import server/scenarios
+import server/scenarios { wait }
 import ./studio {
   ann, assign_to, blue, critic_ids, bo, combine_teams, cy, di, dissolve_team, ed, flo, green,
   makers, mark, move_student, red, split_team, start_project, teams, tutor, with_class,
@@ -129,5 +129,20 @@ test "a critique that's assigned while its critic joins the author isn't left in
     } else {
       expect assigned == 409 and critic_ids().is_empty()
     }
+  })
+}
+
+test "a client that's slow to send its request doesn't hold up the class" {
+  with_class(class => {
+    slow = class.by(ann).with_slow_body(20s)
+    (started, moved) = tasks.all(
+      () => slow.post("/projects/1/works", `{"title":"Pears"}`),
+      () => {
+        wait(5s)
+        tutor().with_timeout(1s).post("/projects/1/move", `{"student_id":2,"team_id":3}`)
+      },
+    )
+
+    expect moved.status() == 200 and started.status() == 201
   })
 }

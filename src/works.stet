@@ -67,7 +67,7 @@ pub fn find(member: Member, edit tx: Tx, id: WorkId) -> Work {
 }
 
 pub fn find_submitted(tutor: Tutor, edit tx: Tx, id: WorkId) -> Work {
-  work = find(access.tutor_as_member(tutor), edit tx, id)
+  work = find(tutor.as_member(), edit tx, id)
   if work.submitted_at is none {
     fail error.conflict("it's still a draft", code: "not_submitted")
   }

@@ -1,0 +1,67 @@
+#!/usr/bin/env python3
+"""A class works, and two tutors regroup it, all at once and through two copies of the server."""
+import random
+from concurrent.futures import ThreadPoolExecutor
+
+from harness import serve
+
+STUDENTS, TEAMS, ROUNDS = 90, 15, 10
+
+
+def attempt(server, method, path, body, **options):
+    """A regrouping may rightly get a request refused, but nothing may fail in another way."""
+    status, answer = server.call(method, path, body, **options)
+    assert status < 300 or answer.get("code") in ("no_such_team", "no_critic"), (path, status, answer)
+
+
+def work(server, student, token):
+    """Returns the ids of what the student submitted."""
+    submitted = []
+    for turn in range(ROUNDS):
+        draft = server.ok("POST", "/projects/1/works", {"title": "Pears"}, token)["id"]
+        if turn % 2 == 0:
+            server.ok("POST", f"/works/{draft}/submit", {"version": 1}, token)
+            server.ok("PUT", f"/works/{draft}/mark", {"mark": student})
+            attempt(server, "POST", f"/works/{draft}/critiques", {})
+            submitted.append(draft)
+    return submitted
+
+
+def regroup(server, students, seed):
+    chance = random.Random(seed)
+    for _ in range(2 * ROUNDS):
+        team = chance.choice(server.ok("GET", "/projects/1")["teams"])
+        move = {"student_id": chance.choice(students), "team_id": team["id"]}
+        attempt(server, "POST", "/projects/1/move", move)
+
+
+with serve() as first, serve(1) as second:
+    servers = [first, second]
+    students = [first.enroll(f"Student {n}") for n in range(STUDENTS)]
+    tokens = {student: first.token_for(student) for student in students}
+    teams = [{"name": f"Team {n}", "student_ids": students[n::TEAMS]} for n in range(TEAMS)]
+    first.ok("POST", "/projects", {"name": "Still life", "teams": teams})
+
+    with ThreadPoolExecutor(STUDENTS + len(servers)) as pool:
+        tutors = [pool.submit(regroup, server, students, seed) for seed, server in enumerate(servers)]
+        working = {
+            student: pool.submit(work, servers[student % 2], student, tokens[student])
+            for student in students
+        }
+    for tutor in tutors:
+        tutor.result()
+
+    teams = second.ok("GET", "/projects/1")["teams"]
+    seats = [(student, team["id"]) for team in teams for student in team["student_ids"]]
+    assert sorted(student for student, _ in seats) == students
+    team_of = dict(seats)
+
+    works = {found["id"]: found for found in second.list_all("/projects/1/works")}
+    for student, result in working.items():
+        for submitted in result.result():
+            assert (works[submitted]["maker_ids"], works[submitted]["mark"]) == ([student], student)
+    assert len(works) == STUDENTS * ROUNDS
+    for found in works.values():
+        assert found["submitted_at"] or found["team_id"] == team_of[found["maker_ids"][0]]
+    for critique in second.list_all("/projects/1/critiques"):
+        assert team_of[critique["critic_id"]] != team_of[works[critique["work_id"]]["maker_ids"][0]]
