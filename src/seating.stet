@@ -39,7 +39,11 @@ pub fn reseat(seats: Seats, change: Change) -> Seats {
   }
 }
 
-fn has_team(seats: Seats, team: TeamId) -> Bool { seats.any((_, each_team) => each_team == team) }
+fn has_team(seats: Seats, team: TeamId) -> Bool {
+  claim result == any student: PersonId { seats.get(student) == team }
+
+  seats.any((_, each_team) => each_team == team)
+}
 
 fn members(seats: Seats, team: TeamId) -> List<PersonId> {
   claim every student: PersonId { result.has(student) == (seats.get(student) == team) }
