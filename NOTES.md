@@ -30,8 +30,8 @@
   same team. Credit is never taken away. Only the team that holds a draft can change it.
 - If teams tie for a draft, it stays with its team if that's one of them. Otherwise it follows the
   most contributors from that team, and then goes to the oldest team.
-- Any contributor on the team that holds a draft can submit it.
-  It then keeps that team's name, and can't be edited.
+- Any contributor on the team that holds a draft can submit it. It then keeps that team's name, and
+  can't be edited.
 - A work has one mark, from 0 to 100, which a tutor can correct. Only its authors and tutors see it.
 - Only submitted work is critiqued. When the service chooses a critic, it takes the eligible student
   with the fewest critiques in that project, written or not, and then the first to join the class.

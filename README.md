@@ -1,3 +1,99 @@
 # Studio teams
 
-An HTTP service on Postgres for an art class whose project teams change midterm.
+An HTTP service on Postgres for one art class, whose project teams change midterm. A tutor moves a
+student, or dissolves, combines or splits teams. In the same transaction, each draft passes to the
+team with the most of its contributors, and critiques that are no longer valid are reassigned.
+Submitted work keeps its authors and its mark, and each student has a portfolio from all their teams.
+
+## Running it
+
+Postgres 14 or later has to be installed. This builds the server, and runs it on a development
+database at http://127.0.0.1:8080:
+
+    export ADMIN_TOKEN=$(openssl rand -hex 16)
+    stet build
+    kit/bin/with-database tmp/main
+
+In production, set `DATABASE_URL`, and `HOST`, `PORT` and `HOSTS` as needed. Several copies can share
+a database. `ADMIN_TOKEN` signs in the first tutor. With that set in another shell, on a new database:
+
+    call() { curl -s "127.0.0.1:8080$2" -H "Authorization: Bearer $1" ${3:+--json "$3"}; echo; }
+    tutor() { call "$ADMIN_TOKEN" "$@"; }
+
+    # Students 2, 3 and 4, each on their own team.
+    for name in Ann Bo Cy; do tutor /people '{"name":"'$name'","role":"student"}'; done
+    tutor /projects '{"name":"Still life","teams":[{"name":"Red","student_ids":[2]},
+      {"name":"Green","student_ids":[3]},{"name":"Blue","student_ids":[4]}]}'
+
+    # Ann submits one sketch and starts another, and Bo is to critique the first.
+    ann=$(tutor /people/2/token '{}' | cut -d'"' -f4)
+    call $ann /projects/1/works '{"title":"Pears"}'
+    call $ann /works/1/submit '{"version":1}'
+    call $ann /projects/1/works '{"title":"Plums"}'
+    tutor /works/1/critiques '{"critic_id":3}'
+    tutor /teams/1/feedback '{"text":"Bold lines"}'
+
+    # Red joins Green. The draft goes with Ann, and Cy takes over Bo's critique.
+    tutor /projects/1/combine '{"team_id":1,"into_team_id":2}'
+    call $ann /students/2/portfolio
+
+## Routes
+
+Send a bearer token, and JSON. A `?` marks an optional field.
+
+| Route | Who | Body, or what it shows |
+|-|-|-|
+| `GET /me`, `GET /people` | Anyone in the class | The caller, and the class list |
+| `POST /people` | Tutor | `name`, `role` (`student` or `tutor`) |
+| `POST /people/:id/token` | Tutor | A new token, which ends their last one |
+| `POST /projects` | Tutor | `name`, `teams: [{name, student_ids}]` |
+| `GET /projects`, `GET /projects/:id` | Anyone in the class | The projects, and one with its teams |
+| `POST /projects/:id/move` | Tutor | `student_id`, `team_id` |
+| `POST /projects/:id/dissolve` | Tutor | `team_id`, `moves?: [{student_id, team_id}]` |
+| `POST /projects/:id/combine` | Tutor | `team_id`, `into_team_id` |
+| `POST /projects/:id/split` | Tutor | `team_id`, and the new team's `student_ids` and `name` |
+| `POST /projects/:id/works` | Student | Starts a draft: `title`, `body?` |
+| `PUT /works/:id` | The draft's team | The `version` that was read, `title`, `body` |
+| `POST /works/:id/makers` | A maker on that team | Credits a teammate: `student_id` |
+| `POST /works/:id/submit` | A maker on that team | The `version` that was read |
+| `GET /works/:id`, `GET /projects/:id/works` | Tutors, makers, critics and a draft's team | The works that the caller may see |
+| `PUT /works/:id/mark` | Tutor | `mark` |
+| `POST /works/:id/critiques` | Tutor | `critic_id?`. Without it, the service chooses |
+| `GET /projects/:id/critiques` | Anyone in the class | A student's own assignments, or all for a tutor |
+| `POST /critiques/:id/feedback` | Its critic | Writes the critique: `text` |
+| `POST /works/:id/feedback`, `/teams/:id/feedback`, `/students/:id/feedback` | Tutor | `text` |
+| `GET /students/:id/portfolio` | That student, or a tutor | Their teams, and the first page of their works and feedback |
+| `GET /students/:id/works`, `/students/:id/feedback` | The same | More pages of those |
+| `GET /healthz` | Public | Whether the server is up |
+
+- A regrouping replies with `moved_students`, `passed_drafts`, and `critiques`, which has those that
+  were `reassigned` and the `unrepaired_ids` of any that nobody could take over.
+- A list has up to 100 `items`. If it has a `next`, pass that as `?after=` for more.
+- A refusal has an `error`, and a `code` if a rule refused it. A write that's sent again with the same
+  `Idempotency-Key` header gets the first reply, apart from one for a token.
+- The quotas are 500 students, 2,000 works in a project, of which a student can start 100, and 5
+  critiques of a work. A name or a title has up to 100 characters, and any other text 4,000.
+- Writes run one at a time. At those quotas, a regrouping holds up the others for up to about 3 s.
+
+NOTES.md has the rules, and what was decided where the spec is silent.
+
+## What's proved, checked and tested
+
+**Proved,** for every input, of the functions that work out a regrouping:
+- A regrouping that succeeds leaves the same students, each on one team. A move, a combine or a split
+  moves exactly the students that it should. A dissolve empties its team into existing teams, and
+  moves nobody else.
+- A draft goes to a team that has one of its contributors, and no team has more of them. It only
+  leaves its team for one that has more.
+- A repair leaves valid and written critiques alone, and drops none. A new critic is never an author,
+  an author's teammate, or that work's critic already. An invalid critique is only left if nobody can
+  take it over.
+
+**Checked by the database** at each commit: every student has exactly one team in each project, a
+submitted work and its authors never change, no critic made the work, and a written critique keeps
+its critic. The build fails if any module but the one for marking takes write access to marks.
+
+**Only tested:** reading and saving the rows around those functions, how ties are broken, where a
+dissolved team's members go, when a split or a dissolve is refused, who gets feedback, what a
+portfolio has, and who may see or do what. The tests include generated terms, calls that race,
+crashes during a regrouping, a busy class on two servers, and the largest project.
