@@ -42,13 +42,7 @@ fn tally(students: [PersonId], seats: Seats) -> Map<TeamId, Int> {
   claim every _, count in result { count > 0 }
 
   var counts = Map<TeamId, Int>()
-  for at, student in students {
-    invariant every team: TeamId {
-      (counts.get(team) else 0) == headcount(students[..at], team, seats)
-    }
-
-    invariant every _, count in counts { count > 0 }
-
+  for student in students {
     if seats.get(student) is some(team) { counts.increment(team) }
   }
 

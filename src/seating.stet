@@ -140,6 +140,7 @@ fn dissolve(seats: Seats, how: Dissolve) -> Seats {
 
   var after = copy seats
   for named in how.moves {
+    // Each step moves one of the team's members to a team that was already there.
     invariant only_spreads(seats, after, how.team_id)
 
     if named.team_id == how.team_id { fail Refusal.same_team }
@@ -148,6 +149,7 @@ fn dissolve(seats: Seats, how: Dissolve) -> Seats {
   }
 
   for at, student in team {
+    // So does each of these, and it leaves that member off the team for good.
     invariant only_spreads(seats, after, how.team_id)
     invariant every done in team[..at] { after.get(done) != how.team_id }
 
