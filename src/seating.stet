@@ -25,7 +25,67 @@ pub table Refusal | reason: Literal {
   not_a_split     | "a split must leave somebody on each team"
 }
 
+// ## What a change means
+
+spec fn is_team(team: TeamId, seats: Seats) -> Bool {
+  any student: PersonId { seats.get(student) == team }
+}
+
+// Each of them is on that team, and is named once.
+spec fn can_leave(students: [PersonId], team: TeamId, seats: Seats) -> Bool {
+  (every student in students { seats.get(student) == team }) and every i in 0..students.size {
+    every j in 0..i { students[i] != students[j] }
+  }
+}
+
+pub spec fn is_allowed(change: Change, seats: Seats) -> Bool {
+  match change {
+    :move(how) => seats.has(how.student_id) and is_team(how.team_id, seats)
+    :dissolve(how) => is_team(how.team_id, seats)
+      and (any student: PersonId { seats.has(student) and seats.get(student) != how.team_id })
+      and can_leave(how.moves.map(named => named.student_id), how.team_id, seats)
+      and every named in how.moves {
+        named.team_id != how.team_id and is_team(named.team_id, seats)
+      }
+    :combine(how) => is_team(how.team_id, seats)
+      and is_team(how.into_team_id, seats)
+      and how.team_id != how.into_team_id
+    :split(how) => not how.student_ids.is_empty()
+      and can_leave(how.student_ids, how.team_id, seats)
+      and any student: PersonId {
+        seats.get(student) == how.team_id and not how.student_ids.has(student)
+      }
+  }
+}
+
+// Whether the change may leave this student on `team`.
+pub spec fn may_seat(change: Change, seats: Seats, student: PersonId, team: TeamId?) -> Bool {
+  was = seats.get(student)
+  match change {
+    :move(how) => team == if student == how.student_id { some(how.team_id) } else { was }
+    :dissolve(how) => if was == how.team_id {
+      team is some(other)
+        and other != how.team_id
+        and is_team(other, seats)
+        and every named in how.moves {
+          if named.student_id == student { named.team_id == other }
+        }
+    } else {
+      team == was
+    }
+    :combine(how) => team == if was == how.team_id { some(how.into_team_id) } else { was }
+    :split(how) => team == if how.student_ids.has(student) { some(how.new_team_id) } else { was }
+  }
+}
+
+// ## Making a change
+
 pub fn reseat(seats: Seats, change: Change) -> Seats {
+  claim succeeds == is_allowed(change, seats)
+  claim if succeeds {
+    every student: PersonId { may_seat(change, seats, student, result.get(student)) }
+  }
+
   // Nobody is left without a team, and nobody else gets one.
   claim if succeeds {
     every student: PersonId { result.has(student) == seats.has(student) }
@@ -40,7 +100,7 @@ pub fn reseat(seats: Seats, change: Change) -> Seats {
 }
 
 fn has_team(seats: Seats, team: TeamId) -> Bool {
-  claim result == any student: PersonId { seats.get(student) == team }
+  claim result == is_team(team, seats)
 
   seats.any((_, each_team) => each_team == team)
 }
@@ -100,6 +160,7 @@ fn combine(seats: Seats, how: Combine) -> Seats {
 }
 
 fn split(seats: Seats, how: Split) -> Seats {
+  claim succeeds == is_allowed(:split(how), seats)
   claim if succeeds {
     every student: PersonId {
       if how.student_ids.has(student) {
@@ -113,7 +174,10 @@ fn split(seats: Seats, how: Split) -> Seats {
   team = members(seats, how.team_id)
   if team.is_empty() { fail Refusal.no_such_team }
   check_leavers(team, how.student_ids)
-  if not 0 < how.student_ids.size < team.size { fail Refusal.not_a_split }
+  if how.student_ids.is_empty() or team.all(student => how.student_ids.has(student)) {
+    fail Refusal.not_a_split
+  }
+
   with_seated(seats, how.student_ids, how.new_team_id)
 }
 
@@ -129,6 +193,11 @@ spec fn only_spreads(before: Seats, after: Seats, team: TeamId) -> Bool {
 }
 
 fn dissolve(seats: Seats, how: Dissolve) -> Seats {
+  claim succeeds == is_allowed(:dissolve(how), seats)
+  claim if succeeds {
+    every named in how.moves { result.get(named.student_id) == named.team_id }
+  }
+
   claim if succeeds { only_spreads(seats, result, how.team_id) }
   claim if succeeds {
     every student: PersonId { result.get(student) != how.team_id }
@@ -139,9 +208,14 @@ fn dissolve(seats: Seats, how: Dissolve) -> Seats {
   check_leavers(team, how.moves.map(named => named.student_id))
 
   var after = copy seats
-  for named in how.moves {
+  for at, named in how.moves {
     // Each step moves one of the team's members to a team that was already there.
     invariant only_spreads(seats, after, how.team_id)
+    invariant every done in how.moves[..at] {
+      after.get(done.student_id) == done.team_id
+        and done.team_id != how.team_id
+        and is_team(done.team_id, seats)
+    }
 
     if named.team_id == how.team_id { fail Refusal.same_team }
     if not has_team(seats, named.team_id) { fail Refusal.no_such_team }
@@ -152,6 +226,7 @@ fn dissolve(seats: Seats, how: Dissolve) -> Seats {
     // So does each of these, and it leaves that member off the team for good.
     invariant only_spreads(seats, after, how.team_id)
     invariant every done in team[..at] { after.get(done) != how.team_id }
+    invariant every named in how.moves { after.get(named.student_id) == named.team_id }
 
     if after[student] == how.team_id {
       after[student] = smallest_team_but(after, how.team_id) else fail Refusal.last_team
@@ -162,9 +237,10 @@ fn dissolve(seats: Seats, how: Dissolve) -> Seats {
 }
 
 fn check_leavers(team: [PersonId], leavers: [PersonId]) {
-  claim if succeeds {
-    every student in leavers { team.has(student) }
-  }
+  claim succeeds
+    == ((every student in leavers { team.has(student) }) and every i in 0..leavers.size {
+      every j in 0..i { leavers[i] != leavers[j] }
+    })
 
   if Set.of(leavers).size != leavers.size { fail Refusal.named_twice }
   if not leavers.all(student => team.has(student)) { fail Refusal.not_on_team }
@@ -173,9 +249,21 @@ fn check_leavers(team: [PersonId], leavers: [PersonId]) {
 // A tie goes to the oldest team.
 fn smallest_team_but(seats: Seats, excluded: TeamId) -> TeamId? {
   claim if result is some(team) { team != excluded and has_team(seats, team) }
+  claim if result is none {
+    every student: PersonId { not seats.has(student) or seats.get(student) == excluded }
+  }
 
   var sizes = Map<TeamId, Int>()
   for _, team in seats {
+    // The teams that are counted are exactly the others that have been seen.
+    invariant every counted: TeamId {
+      if sizes.has(counted) { counted != excluded and is_team(counted, seats) }
+    }
+
+    invariant every student, seen in seats {
+      _rest.has(student) or seen == excluded or sizes.has(seen)
+    }
+
     if team != excluded { sizes.increment(team) }
   }
 
