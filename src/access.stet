@@ -25,6 +25,7 @@ pub check Member { pub readonly id: PersonId, role: Role }
 
 pub Member is verbs.Caller<Text> {
   checks = []
+  may_write = false
   never_refuses = true
   fn admit(take by: SignedIn<Text>, _given: (), edit _tx: NoDatabase) -> Member {
     Member { id: person_id(by.id), role: Role.all[by.role] }
@@ -55,13 +56,23 @@ pub Student is verbs.Caller<Text> {
 pub fn Tutor.as_member(self) -> Member { Member { id: @id, role: :tutor } }
 pub fn Student.as_member(self) -> Member { Member { id: @id, role: :student } }
 
+// A Tutor or a Student, for a write that either may make.
+pub check Writer { pub readonly id: PersonId }
+
+pub fn Tutor.as_writer(self) -> Writer { Writer { id: @id } }
+pub fn Student.as_writer(self) -> Writer { Writer { id: @id } }
+
 type Class {}
 Class is auth.TenantKind { name = "class" }
 
 // The class's writes run one at a time, across all copies of the server, so what a handler has read
 // is still true when it commits. A regrouping reads most of a project, so serializable transactions
 // would keep conflicting in a busy class, and some would give up.
-fn take_turn(edit tx: Tx) { tx.lock(owned.any_tenant<Class>("the class")) }
+fn take_turn(edit tx: Tx) {
+  claim if succeeds { Tx.lock returned _ }
+
+  tx.lock(owned.any_tenant<Class>("the class"))
+}
 
 // The portfolio of the student in the path, which only they and tutors may read.
 pub check Portfolio { pub readonly student_id: PersonId }
@@ -70,6 +81,7 @@ pub data OfStudent { id: PersonId }
 
 pub Portfolio is verbs.Caller<Text> {
   checks = ["that student or a tutor"]
+  may_write = false
   fn admit(take by: SignedIn<Text>, given: OfStudent, edit tx: Tx) -> Portfolio {
     if by.role != Int(Role.tutor) and person_id(by.id) != given.id { fail error.not_found() }
     check_is_student(edit tx, given.id)
@@ -264,11 +276,11 @@ Feedback is tables.Shared { name = "feedback" }
 pub type Recipients {}
 Recipients is tables.Shared { name = "recipient" }
 
-pub fn feedback_by(writer: Member) -> Writable<Feedback, Everyone> {
+pub fn feedback_by(writer: Writer) -> Writable<Feedback, Everyone> {
   Feedback.rows().restrict_to("writer_id = {writer.id}")
 }
 
-pub fn recipients_chosen_by(writer: Member) -> Writable<Recipients, Everyone> {
+pub fn recipients_chosen_by(writer: Writer) -> Writable<Recipients, Everyone> {
   Recipients.rows().restrict_to("feedback_id in (select feedback.id from {feedback_by(writer)})")
 }
 

@@ -8,7 +8,7 @@ import server/db { Tx }
 import server/http { Created }
 import server/row
 import server/verbs { Verbs }
-import ./access { Student, Tutor }
+import ./access { Student, Tutor, Writer }
 import ./ids { CritiqueId, FeedbackId, PersonId, TeamId, WorkId }
 import ./works
 
@@ -42,15 +42,19 @@ fn write_critique(
   if critique.is_written { fail error.conflict("it has been written", code: "written") }
   tx.must_change("update {rows} set is_written = true where id = {id}")
 
-  critic = student.as_member()
-  work = works.find(critic, edit tx, critique.work_id)
-  give(critic, edit tx, new, About { work_id: work.id, critique_id: id }, work.maker_ids)
+  work = works.find(student.as_member(), edit tx, critique.work_id)
+  give(
+    student.as_writer(),
+    edit tx,
+    new,
+    About { work_id: work.id, critique_id: id },
+    work.maker_ids,
+  )
 }
 
 fn give_to_makers(tutor: Tutor, edit tx: Tx, id: WorkId, new: NewFeedback) -> Created<Given> {
-  writer = tutor.as_member()
-  work = works.find(writer, edit tx, id)
-  give(writer, edit tx, new, About { work_id: id }, work.maker_ids)
+  work = works.find(tutor.as_member(), edit tx, id)
+  give(tutor.as_writer(), edit tx, new, About { work_id: id }, work.maker_ids)
 }
 
 fn give_to_team(tutor: Tutor, edit tx: Tx, id: TeamId, new: NewFeedback) -> Created<Given> {
@@ -61,18 +65,18 @@ fn give_to_team(tutor: Tutor, edit tx: Tx, id: TeamId, new: NewFeedback) -> Crea
     fail error.not_found("that team has ended, or never existed")
   }
 
-  give(tutor.as_member(), edit tx, new, About { team_id: id }, members)
+  give(tutor.as_writer(), edit tx, new, About { team_id: id }, members)
 }
 
 fn give_to_student(tutor: Tutor, edit tx: Tx, id: PersonId, new: NewFeedback) -> Created<Given> {
   access.check_is_student(edit tx, id)
-  give(tutor.as_member(), edit tx, new, About {}, [id])
+  give(tutor.as_writer(), edit tx, new, About {}, [id])
 }
 
 data Recipient is Row { feedback_id: FeedbackId, student_id: PersonId }
 
 fn give(
-  writer: access.Member,
+  writer: Writer,
   edit tx: Tx,
   new: NewFeedback,
   about: About,

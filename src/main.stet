@@ -19,6 +19,10 @@ import ./projects
 import ./regroup
 import ./works
 
+// Every write, by any route, is in a transaction that has waited for its turn. The rules that span
+// rows rely on that.
+claim before Db.write inside db.change { access.take_turn returned _ }
+
 fn add_routes(edit router: http.Router<Text>) {
   people.add_routes(edit router)
   projects.add_routes(edit router)
