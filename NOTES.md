@@ -38,3 +38,5 @@
 - Each regrouping tries again to repair the critiques that an earlier one couldn't.
 - Feedback goes to a work's makers or a team's members as they are when it's written. So someone who
   joins a team or a draft later doesn't get what came before. It names its writer, and is final.
+- Feedback is listed in the order that it was given. Its ids are random, so they don't show how much
+  other students have had.

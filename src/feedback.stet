@@ -1,12 +1,12 @@
 // Feedback is addressed to students when it's written, and not to a team. So it stays with them
 // wherever they move, and isn't shown to whoever takes their place.
+import clock
 import error
 import json { Json }
 import sql { Row }
 import unicode
 import server/db { Tx }
 import server/http { Created }
-import server/row
 import server/verbs { Verbs }
 import ./access { Student, Tutor, Writer }
 import ./ids { CritiqueId, FeedbackId, PersonId, TeamId, WorkId }
@@ -73,6 +73,9 @@ fn give_to_student(tutor: Tutor, edit tx: Tx, id: PersonId, new: NewFeedback) ->
   give(tutor.as_writer(), edit tx, new, About {}, [id])
 }
 
+// JavaScript reads any number below this exactly.
+const id_limit = 1 << 53
+
 data Recipient is Row { feedback_id: FeedbackId, student_id: PersonId }
 
 fn give(
@@ -82,11 +85,15 @@ fn give(
   about: About,
   take recipient_ids: List<PersonId>,
 ) -> Created<Given> {
-  id = row.required(tx.execute_one<FeedbackId>("""
-    insert into {access.feedback_by(writer)} (writer_id, text, work_id, critique_id, team_id)
-    values ({writer.id}, {new.text}, {about.work_id}, {about.critique_id}, {about.team_id})
-    returning id
-    """))
+  // Gaps in a sequence would tell a student how much feedback others had. So the id is random, and
+  // the time gives the order. It isn't `now()`, which is from before this write's turn came.
+  id = FeedbackId(clock.random_id(id_limit))
+  tx.execute("""
+    insert into {access.feedback_by(writer)}
+      (id, given_at, writer_id, text, work_id, critique_id, team_id)
+    values ({id}, clock_timestamp(), {writer.id}, {new.text},
+      {about.work_id}, {about.critique_id}, {about.team_id})
+    """)
 
   recipients = recipient_ids.map(student_id => Recipient { feedback_id: id, student_id })
   _ = tx.insert_all(access.recipients_chosen_by(writer), recipients)

@@ -77,5 +77,5 @@ fn page_of_works(portfolio: Portfolio, edit tx: Tx, wanted: db.PageRequest) -> P
 }
 
 fn page_of_feedback(portfolio: Portfolio, edit tx: Tx, wanted: db.PageRequest) -> Page<Feedback> {
-  tx.page<Feedback>(access.feedback_in(portfolio), "id", wanted)
+  tx.page<Feedback>(access.feedback_in(portfolio), "given_at, id", wanted)
 }

@@ -49,3 +49,15 @@ test "a portfolio's works are read a page at a time" {
     expect class.by(ann).get("/students/{ann}/works?after={next}").int_at("items.0.id") == last
   })
 }
+
+test "a portfolio's feedback is read a page at a time, in the order that it was given" {
+  with_class(class => {
+    for n in 0..8 { _ = say(tutor(), "/students/{ann}", "Note {n}") }
+    var after = ""
+    for n in 0..8 {
+      page = class.by(ann).get("/students/{ann}/feedback?limit=1&after={after}")
+      expect page.text_at("items.0.text") == "Note {n}"
+      if n < 7 { after = page.text_at("next") }
+    }
+  })
+}

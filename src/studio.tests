@@ -27,7 +27,7 @@ pub fn enroll(name: Str, role: Str = "student") -> User {
   User { id, client: with_token(name, tutor().post("/people/{id}/token", "").text_at("token")) }
 }
 
-// The ids that `with_class` gives its students and teams.
+// The ids that `start_class` gives its students and teams.
 pub const ann = 2
 pub const bo = 3
 pub const cy = 4
@@ -43,13 +43,13 @@ pub data Class { students: List<User> }
 pub fn Class.by(self, id: Int) -> TestClient { @students[id - ann].client }
 
 // Project 1 has ann and bo on Red, cy and di on Green, and ed and flo on Blue.
-pub fn with_class(scene: fn(Class)) {
-  with_server(() => {
-    students = ["ann", "bo", "cy", "di", "ed", "flo"].map(name => enroll(name))
-    expect start_project([[ann, bo], [cy, di], [ed, flo]]).status() == 201
-    scene(Class { students })
-  })
+pub fn start_class() -> Class {
+  students = ["ann", "bo", "cy", "di", "ed", "flo"].map(name => enroll(name))
+  expect start_project([[ann, bo], [cy, di], [ed, flo]]).status() == 201
+  Class { students }
 }
+
+pub fn with_class(scene: fn(Class)) { with_server(() => scene(start_class())) }
 
 data Roster is Json { name: Text, student_ids: List<Int> }
 
