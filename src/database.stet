@@ -161,5 +161,40 @@ pub Migrations is db.Schema {
         create index departure_by_student on departure (student_id)
         """,
     ),
+    db.step(
+      "index_recipient_by_feedback",
+      "create index concurrently if not exists recipient_by_feedback on recipient (feedback_id)",
+    ),
+    db_rules.on_update("feedback_is_final", "feedback", "false"),
+    db_rules.on_delete("feedback_is_kept", "feedback", "false"),
+    db_rules.on_update("recipient_is_final", "recipient", "false"),
+    db_rules.on_delete("recipient_is_kept", "recipient", "false"),
+    // A row's `xmin` is the transaction that wrote it, or the savepoint. So feedback and its
+    // recipients have to be added together.
+    db_rules.on_insert(
+      "only_new_feedback_gains_recipients",
+      "recipient",
+      """
+        exists (
+          select 1 from recipient join feedback on feedback.id = recipient.feedback_id
+          where recipient.feedback_id = new.feedback_id and recipient.student_id = new.student_id
+            and recipient.xmin = feedback.xmin)
+        """,
+    ),
+    // It goes to all of a work's makers, all of a team's members, or one student.
+    db_rules.on_insert(
+      "feedback_reaches_its_students",
+      "feedback",
+      """
+        (select array_agg(student_id order by student_id) from recipient where feedback_id = new.id)
+        = case
+          when new.work_id is not null then
+            array(select student_id from maker where work_id = new.work_id order by student_id)
+          when new.team_id is not null then
+            array(select student_id from seat where team_id = new.team_id order by student_id)
+          else array(select student_id from recipient where feedback_id = new.id limit 1)
+        end
+        """,
+    ),
   ]
 }

@@ -4,16 +4,16 @@ import sql
 import server/db { Db }
 import server/scenarios
 import server/test_db
-import ./studio { ann, assign_to, cy, mark, say, with_class }
+import ./studio { ann, assign_to, bo, cy, di, mark, move_student, red, say, tutor, with_class }
 
 with scenarios
 
+fn refusal(statement: Sql) -> Text { refusal_of(db.unchecked(statement)) }
+
 // Returns the failure's words, which name the rule that was broken.
-fn refusal(statement: Sql) -> Text {
+fn refusal_of(statement: sql.Statement) -> Text {
   with db.Pool = db.new_pool(), Db = test_db.of_scene() {
-    db.transaction(tx => tx.execute(db.unchecked(statement))) catch error.Error(e) {
-      return e.operator_message()
-    }
+    db.transaction(tx => tx.execute(statement)) catch error.Error(e) { return e.operator_message() }
   }
 
   "it was saved"
@@ -57,5 +57,47 @@ test "the database keeps a written critique with its critic" {
     _ = assign_to(cy, class.sketch([ann]))
     expect say(class.by(cy), "/critiques/1", "Too dark").status() == 201
     expect refusal("update critique set critic_id = 5").contains("written_critique_is_final")
+  })
+}
+
+test "the database keeps feedback as it was given, with the students that it was given to" {
+  with_class(_ => {
+    expect say(tutor(), "/teams/{red}", "Share the easel").status() == 201
+    expect move_student(cy, red).status() == 200
+    expect refusal("update feedback set text = 'Well done'").contains("feedback_is_final")
+    expect refusal("update recipient set student_id = 4 where student_id = 2")
+      .contains("recipient_is_final")
+    expect refusal("delete from recipient where student_id = 2").contains("recipient_is_kept")
+    expect refusal("insert into recipient select 4, id from feedback")
+      .contains("only_new_feedback_gains_recipients")
+    expect refusal("with lost as (delete from recipient) delete from feedback").contains("_is_kept")
+  })
+}
+
+// Tries to give feedback about a work or a team, or neither, to these students.
+fn refusal_to_address(work: Int?, team: Int?, students: List<Int>) -> Text {
+  refusal_of("""
+    with given as (
+      insert into feedback (writer_id, text, work_id, team_id) values (1, 'Hello', {work}, {team})
+      returning id)
+    insert into recipient select unnest({students}::bigint[]), id from given
+    """)
+}
+
+test "the database has feedback go to exactly the students that it's about" {
+  with_class(class => {
+    work = class.sketch([ann, bo])
+    expect move_student(cy, red).status() == 200
+    cases: List<(Int?, Int?, List<Int>)> = [
+      (work, none, [ann, bo]),
+      (none, red, [ann, bo, cy]),
+      (none, none, [cy]),
+    ]
+    for (work_id, team_id, meant) in cases {
+      expect refusal_to_address(work_id, team_id, meant) == "it was saved"
+      for wrong in [meant[1..], meant + [di], []] {
+        expect refusal_to_address(work_id, team_id, wrong).contains("feedback_reaches_its_students")
+      }
+    }
   })
 }
