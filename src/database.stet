@@ -196,5 +196,9 @@ pub Migrations is db.Schema {
         end
         """,
     ),
+    // A tutor who became a student would have no seats.
+    db_rules.on_update("role_is_final", "person", "new.role = old.role"),
+    db_rules.on_update("mark_keeps_its_work", "mark", "new.work_id = old.work_id"),
+    db_rules.on_delete("critique_is_kept", "critique", "false"),
   ]
 }

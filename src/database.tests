@@ -28,6 +28,7 @@ test "the database keeps each student on exactly one team of each project" {
     expect refusal("insert into project (name) values ('Ink')").contains("project_seats_everyone")
     expect refusal("insert into person (name, role) values ('gus', 'student')")
       .contains("student_is_seated")
+    expect refusal("update person set role = 'student' where id = 1").contains("role_is_final")
   })
 }
 
@@ -40,6 +41,9 @@ test "the database keeps submitted work, its authors and its mark" {
     expect refusal("update maker set student_id = 3").contains("credit_is_final")
     expect refusal("delete from maker").contains("credit_is_kept")
     expect refusal("delete from mark").contains("mark_is_kept")
+
+    _ = class.sketch([bo])
+    expect refusal("update mark set work_id = 2").contains("mark_keeps_its_work")
   })
 }
 
@@ -52,9 +56,10 @@ test "the database keeps a maker from being their own critic" {
   })
 }
 
-test "the database keeps a written critique with its critic" {
+test "the database keeps each critique, and a written one with its critic" {
   with_class(class => {
     _ = assign_to(cy, class.sketch([ann]))
+    expect refusal("delete from critique").contains("critique_is_kept")
     expect say(class.by(cy), "/critiques/1", "Too dark").status() == 201
     expect refusal("update critique set critic_id = 5").contains("written_critique_is_final")
   })
