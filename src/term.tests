@@ -1,61 +1,29 @@
-// Plays generated terms against the server, and checks the rules in NOTES.md after every step. It
-// knows the server only by its replies.
+// Plays generated terms against the server, which it knows only by its replies. After every step,
+// the server has to agree with the model, and to have kept the rules in NOTES.md.
 import json { Json }
+import random
 import server/scenarios { Reply }
+import ./model { Critique, Project, Report, Team, Work }
 import ./studio { Class, ann, assign_to, bo, cy, di, ed, flo, say, tutor, with_class }
 
 with scenarios
 
-type Student = Int where 2 <= it <= 7
-type Pick = Int where 0 <= it < 6
-
-// A team is named by one of its students, so that it always exists.
-type Step =
-  | move(Student, Student)
-  | dissolve(Student)
-  | combine(Student, Student)
-  | split(Student)
-  | draft_as_team(Student)
-  | submit(Pick)
-  | assign(Pick)
-  | write_critique(Pick)
-  | praise_team(Student)
-
-type Steps = List<Step> where it.size <= 8
-
-data Team is Json { id: Int, student_ids: List<Int> }
-data Work is Json { id: Int, team_id: Int, maker_ids: List<Int>, submitted_at: Text?, mark: Int? }
-data Critique is Json { id: Int, work_id: Int, critic_id: Int, is_written: Bool }
-data Seen { teams: List<Team>, works: List<Work>, critiques: List<Critique> }
-
-fn look() -> Seen {
-  Seen {
-    teams: json.decode<List<Team>>(tutor().get("/projects/1").json_at("teams")),
-    works: json.decode<List<Work>>(tutor().get("/projects/1/works").json_at("items")),
-    critiques: json.decode<List<Critique>>(tutor().get("/projects/1/critiques").json_at("items")),
+fn look(id: Int) -> Project {
+  Project {
+    id,
+    teams: json.decode<List<Team>>(tutor().get("/projects/{id}").json_at("teams")),
+    works: items<Work>(tutor().get("/projects/{id}/works")),
+    critiques: items<Critique>(tutor().get("/projects/{id}/critiques")),
   }
 }
 
-fn Seen.team_of(self, student: Int) -> Team {
-  @teams.first_where(team => team.student_ids.has(student)) else panic("{student} has no team")
-}
+fn items<T: Json + Owned>(page: Reply) -> List<T> { json.decode<List<T>>(page.json_at("items")) }
 
-fn Seen.work(self, id: Int) -> Work {
-  @works.first_where(work => work.id == id) else panic("it's gone")
-}
+// ## The rules
+// These don't ask the model what should have happened, in case it shares a mistake with the server.
 
-fn Seen.is_outsider(self, student: Int, work_id: Int) -> Bool {
-  not @work(work_id).maker_ids.any(maker => @team_of(student).student_ids.has(maker))
-}
-
-fn Seen.makers_on(self, team_id: Int, work: Work) -> Int {
-  work.maker_ids.count(maker => @team_of(maker).id == team_id)
-}
-
-const everyone = [ann, bo, cy, di, ed, flo]
-
-fn check_rules(before: Seen, after: Seen) {
-  expect after.teams.flat_map(team => team.student_ids).sorted() == everyone
+fn check_rules(before: Project, after: Project, class: Class) {
+  expect after.students() == class.students.map(student => student.id)
 
   for work in before.works {
     now = after.work(work.id)
@@ -64,83 +32,169 @@ fn check_rules(before: Seen, after: Seen) {
   }
 
   for draft in after.works.filter(work => work.submitted_at is none) {
-    held = after.makers_on(draft.team_id, draft)
-    for team in after.teams { expect after.makers_on(team.id, draft) <= held }
+    held = after.count_on(draft.team_id, draft.maker_ids)
+    for team in after.teams { expect after.count_on(team.id, draft.maker_ids) <= held }
   }
 
   for at, was in before.critiques {
     now = after.critiques[at]
     expect now.id == was.id and now.work_id == was.work_id
-    if was.is_written or after.is_outsider(was.critic_id, was.work_id) {
-      expect now.critic_id == was.critic_id
-    }
+    if not after.is_invalid(was) { expect now.critic_id == was.critic_id }
   }
 
   for critique in after.critiques {
     expect not after.work(critique.work_id).maker_ids.has(critique.critic_id)
-    if critique.is_written or after.is_outsider(critique.critic_id, critique.work_id) { continue }
-    for student in everyone.filter(student => after.is_outsider(student, critique.work_id)) {
-      expect after.critiques.any(
-        other => other.work_id == critique.work_id and other.critic_id == student
-      )
-    }
+    if after.is_invalid(critique) { expect after.eligible_critics(critique.work_id).is_empty() }
   }
 }
 
-// What each student should have been told.
-type Told = Map<Int, List<Text>>
+// ## Steps
 
-fn tell(edit told: Told, students: [Int], text: Str) {
-  for student in students { told.get_or_insert(student, []).push(text) }
+type Step =
+  | move
+  | dissolve
+  | combine
+  | split
+  | draft
+  | submit
+  | assign
+  | write_critique
+  | praise_team
+
+// `dice` chooses whom and what each step is about. `told` is each student's feedback.
+data Term { class: Class, dice: random.Rng, project: Project, told: Map<Int, List<Text>> = Map() }
+
+fn Term.pick<T: Copy>(edit self, choices: [T]) -> T { choices[@dice.below(choices.size)] }
+
+fn Term.pick_some(edit self, students: [Int]) -> List<Int> {
+  var shuffled = copy students
+  @dice.shuffle(edit shuffled)
+  shuffled[..1 + @dice.below(students.size)]
 }
 
-fn expect_done_if(is_allowed: Bool, reply: Reply) {
-  if is_allowed { expect 200 <= reply.status() <= 204 } else { expect reply.status() == 409 }
+fn Term.tell(edit self, students: [Int], text: Str) {
+  for student in students { @told.get_or_insert(student, []).push(text) }
 }
 
-fn play(class: Class, step: Step, label: Str, seen: Seen, edit told: Told) {
+// Expects the reply to be `status` if the call is allowed, and 409 if it isn't.
+fn is_done(reply: Reply, status: Int, is_allowed: Bool) -> Bool {
+  expect reply.status() == if is_allowed { status } else { 409 }
+  is_allowed
+}
+
+// Each of these sends a request, and changes `project` to what the server should then have.
+
+fn Term.move(edit self, edit project: Project) {
+  before = copy project
+  (student, team) = (@pick(project.students()), @pick(project.teams))
+  reply = studio.move_student(student, team.id)
+  project.seat(student, team.id)
+  settle(before, edit project, reply)
+}
+
+fn Term.dissolve(edit self, edit project: Project) {
+  before = copy project
+  team = @pick(project.teams)
+  reply = studio.dissolve_team(team.id)
+  if not is_done(reply, 200, project.teams.size > 1) { return }
+  for student in team.student_ids { project.seat(student, project.smallest_team(team.id)) }
+  settle(before, edit project, reply)
+}
+
+fn Term.combine(edit self, edit project: Project) {
+  before = copy project
+  (team, into) = (@pick(project.teams), @pick(project.teams))
+  reply = studio.combine_teams(team.id, into.id)
+  if not is_done(reply, 200, team.id != into.id) { return }
+  for student in team.student_ids { project.seat(student, into.id) }
+  settle(before, edit project, reply)
+}
+
+fn Term.split(edit self, edit project: Project, name: Str) {
+  before = copy project
+  team = project.team_of(@pick(project.students()))
+  leavers = @pick_some(team.student_ids)
+  reply = studio.split_team(team.id, leavers, name)
+  if not is_done(reply, 200, leavers.size < team.student_ids.size) { return }
+  new_id = reply.int_at("moved_students.0.to_team_id")
+  expect before.teams.all(older => older.id < new_id)
+  for student in leavers { project.seat(student, new_id) }
+  settle(before, edit project, reply)
+}
+
+fn settle(before: Project, edit project: Project, reply: Reply) {
+  project.settle(before)
+  expect json.decode<Report>(reply.body) == model.report(before, project)
+}
+
+fn Term.draft(edit self, edit project: Project) {
+  team = @pick(project.teams)
+  makers = @pick_some(team.student_ids)
+  id = @class.draft(makers)
+  project.works.push(Work { id, team_id: team.id, maker_ids: makers.sorted() })
+}
+
+fn Term.submit(edit self, edit project: Project) {
+  work = @pick(project.works)
+  holder = work.maker_ids.first_where(maker => project.team_of(maker).id == work.team_id)
+  reply = @class.submit(holder else work.maker_ids[0], work.id)
+  if not is_done(reply, 204, work.submitted_at is none) { return }
+  project.work(work.id).submitted_at = tutor().get("/works/{work.id}").text_at("submitted_at")
+}
+
+fn Term.assign(edit self, edit project: Project) {
+  work = @pick(project.works)
+  critic = project.chosen_critic(work.id)
+  reply = tutor().post("/works/{work.id}/critiques", "\{}")
+  is_allowed =
+    work.submitted_at is not none and project.critics_of(work.id).size < 5 and critic is not none
+  if is_done(reply, 201, is_allowed) and critic is some(critic_id) {
+    project.critiques.push(Critique { id: reply.int_at("id"), work_id: work.id, critic_id })
+  }
+}
+
+fn Term.write_critique(edit self, edit project: Project, text: Str) {
+  edit critique = project.critiques[@dice.below(project.critiques.size)]
+  reply = say(@class.by(critique.critic_id), "/critiques/{critique.id}", text)
+  if not is_done(reply, 201, not critique.is_written) { return }
+  critique.is_written = true
+  @tell(project.work(critique.work_id).maker_ids, text)
+}
+
+fn Term.praise_team(edit self, project: Project, text: Str) {
+  team = @pick(project.teams)
+  expect say(tutor(), "/teams/{team.id}", text).status() == 201
+  @tell(team.student_ids, text)
+}
+
+// ## Terms
+
+fn Term.play(edit self, step: Step, label: Str) {
+  var project = copy @project
   match step {
-    :move(student, to) => expect_done_if(true, studio.move_student(student, seen.team_of(to).id))
-    :dissolve(student) =>
-      expect_done_if(seen.teams.size > 1, studio.dissolve_team(seen.team_of(student).id))
-    :combine(one, other) => {
-      (team, into) = (seen.team_of(one).id, seen.team_of(other).id)
-      expect_done_if(team != into, studio.combine_teams(team, into))
-    }
-    :split(student) => {
-      team = seen.team_of(student)
-      expect_done_if(team.student_ids.size > 1, studio.split_team(team.id, [student], label))
-    }
-    :draft_as_team(student) => _ = class.draft(seen.team_of(student).student_ids)
-    :submit(pick) => {
-      work = seen.works[pick % seen.works.size]
-      holder = work.maker_ids.first_where(maker => seen.team_of(maker).id == work.team_id)
-      expect_done_if(
-        work.submitted_at is none,
-        class.submit(holder else work.maker_ids[0], work.id),
-      )
-    }
-    :assign(pick) => {
-      work = seen.works[pick % seen.works.size]
-      critics = seen.critiques.filter(it => it.work_id == work.id).map(it => it.critic_id)
-      has_critic =
-        everyone.any(student => seen.is_outsider(student, work.id) and not critics.has(student))
-      reply = tutor().post("/works/{work.id}/critiques", "\{}")
-      expect_done_if(work.submitted_at is not none and has_critic, reply)
-    }
-    :write_critique(pick) => {
-      critique = seen.critiques[pick % seen.critiques.size]
-      reply = say(class.by(critique.critic_id), "/critiques/{critique.id}", label)
-      expect_done_if(not critique.is_written, reply)
-      if not critique.is_written {
-        tell(edit told, seen.work(critique.work_id).maker_ids, label)
-      }
-    }
-    :praise_team(student) => {
-      team = seen.team_of(student)
-      expect_done_if(true, say(tutor(), "/teams/{team.id}", label))
-      tell(edit told, team.student_ids, label)
-    }
+    :move => @move(edit project)
+    :dissolve => @dissolve(edit project)
+    :combine => @combine(edit project)
+    :split => @split(edit project, label)
+    :draft => @draft(edit project)
+    :submit => @submit(edit project)
+    :assign => @assign(edit project)
+    :write_critique => @write_critique(edit project, label)
+    :praise_team => @praise_team(project, label)
+  }
+
+  seen = look(project.id)
+  check_rules(@project, seen, @class)
+  expect seen == project
+  @project = project
+}
+
+fn Term.check_portfolios(self) {
+  for student in @project.students() {
+    expect @class.heard(student) == (@told.get(student) else [])
+    works = @class.by(student).get("/students/{student}/portfolio").json_at("works.items")
+    expect json.decode<List<Work>>(works)
+      == @project.works.filter(work => work.maker_ids.has(student))
   }
 }
 
@@ -151,24 +205,15 @@ fn reach_midterm(class: Class) {
   _ = (class.draft([ann, bo]), class.draft([cy]))
 }
 
-test "the rules hold through any term" (steps: Steps) {
+type Steps = List<Step> where it.size <= 8
+
+test "the rules hold through any term" (steps: Steps, seed: Int) {
   set_time_limit(5m)
   with_class(class => {
     reach_midterm(class)
-    var seen = look(), told: Told = Map()
-    for at, step in steps {
-      play(class, step, "step {at}", seen, edit told)
-      after = look()
-      check_rules(seen, after)
-      seen = after
-    }
-
-    for student in everyone {
-      expect class.heard(student) == (told.get(student) else [])
-      works = class.by(student).get("/students/{student}/portfolio").json_at("works.items")
-      expect json.decode<List<Work>>(works)
-        == seen.works.filter(work => work.maker_ids.has(student))
-    }
+    var term = Term { class, dice: random.new(seed), project: look(1) }
+    for at, step in steps { term.play(step, "step {at}") }
+    term.check_portfolios()
   })
 }
 
@@ -176,13 +221,13 @@ test "a regrouping is done whole and once, whatever fails" {
   set_time_limit(5m)
   with_class(class => {
     reach_midterm(class)
-    before = look()
+    before = look(1)
     retrying = tutor().with_header("idempotency-key", "k")
     _ = simulate(() => retrying.post("/projects/1/dissolve", `{"team_id":1}`))
-    check_rules(before, look())
+    check_rules(before, look(1), class)
 
     expect retrying.post("/projects/1/dissolve", `{"team_id":1}`).int_at("moved_students.size") == 2
-    check_rules(before, look())
+    check_rules(before, look(1), class)
     expect studio.teams() == [[ann, cy, di], [bo, ed, flo]]
     expect tutor().get("/students/{ann}/portfolio").int_at("teams.size") == 2
   })

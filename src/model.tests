@@ -1,0 +1,142 @@
+// A project as a tutor sees it, and what NOTES.md says should become of it. This is slow and plain,
+// and must share no code with the server.
+import json { Json }
+
+pub data Team is Json { id: Int, student_ids: List<Int> }
+
+pub data Work is Json {
+  id: Int,
+  team_id: Int,
+  maker_ids: List<Int>,
+  title: Text = "Pears",
+  version: Int = 1,
+  submitted_at: Text? = none,
+  mark: Int? = none,
+}
+
+pub data Critique is Json { id: Int, work_id: Int, critic_id: Int, is_written: Bool = false }
+
+// Each list is oldest first, and so in order of id.
+pub data Project { id: Int, teams: List<Team>, works: List<Work>, critiques: List<Critique> }
+
+pub fn Project.students(self) -> List<Int> { @teams.flat_map(team => team.student_ids).sorted() }
+
+pub fn Project.team_of(self, student: Int) -> Team {
+  @teams.first_where(team => team.student_ids.has(student)) else panic("{student} has no team")
+}
+
+pub fn Project.work(self, id: Int) -> edit Work {
+  @works.first_where(work => work.id == id) else panic("work {id} is gone")
+}
+
+pub fn Project.is_outsider(self, student: Int, work_id: Int) -> Bool {
+  not @work(work_id).maker_ids.any(maker => @team_of(student).student_ids.has(maker))
+}
+
+pub fn Project.count_on(self, team_id: Int, students: [Int]) -> Int {
+  students.count(student => @team_of(student).id == team_id)
+}
+
+pub fn Project.critics_of(self, work_id: Int) -> List<Int> {
+  @critiques.filter(critique => critique.work_id == work_id).map(critique => critique.critic_id)
+}
+
+pub fn Project.is_invalid(self, critique: Critique) -> Bool {
+  not critique.is_written and not @is_outsider(critique.critic_id, critique.work_id)
+}
+
+// ## Seats
+
+pub fn Project.seat(edit self, student: Int, team_id: Int) {
+  if not @teams.any(team => team.id == team_id) {
+    @teams.push(Team { id: team_id, student_ids: [] })
+  }
+
+  for edit team in @teams {
+    team.student_ids.retain(other => other != student)
+    if team.id == team_id { team.student_ids = (team.student_ids + [student]).sorted() }
+  }
+
+  @teams.retain(team => not team.student_ids.is_empty())
+}
+
+pub fn Project.smallest_team(self, except: Int? = none) -> Int {
+  others = @teams.filter(team => team.id != except)
+  others.sorted_by(team => (team.student_ids.size, team.id))[0].id
+}
+
+// ## Critics
+
+pub fn Project.eligible_critics(self, work_id: Int) -> List<Int> {
+  @students().filter(student => @is_outsider(student, work_id) and not @critics_of(work_id).has(student))
+}
+
+pub fn Project.chosen_critic(self, work_id: Int) -> Int? {
+  @eligible_critics(work_id)
+    .min_by(student => (@critiques.count(critique => critique.critic_id == student), student))
+}
+
+// ## Regrouping
+
+// Passes the drafts and repairs the critiques, once the students have moved.
+pub fn Project.settle(edit self, before: Project) {
+  for draft in before.works.filter(work => work.submitted_at is none) {
+    holders = draft.maker_ids.filter(maker => before.team_of(maker).id == draft.team_id)
+    var best = @teams.map(team => team.id)
+    for students in [draft.maker_ids, holders] {
+      most = best.map(team => @count_on(team, students)).max()
+      best.retain(team => @count_on(team, students) == most)
+      if best.has(draft.team_id) { best = [draft.team_id] }
+    }
+
+    @work(draft.id).team_id = best[0]
+  }
+
+  for work in before.works {
+    for at, critique in before.critiques {
+      if critique.work_id == work.id and @is_invalid(critique) {
+        @critiques[at].critic_id = @chosen_critic(work.id) else critique.critic_id
+      }
+    }
+  }
+}
+
+data MovedStudent { student_id: Int, from_team_id: Int, to_team_id: Int }
+data PassedDraft { work_id: Int, from_team_id: Int, to_team_id: Int }
+data Reassigned { critique_id: Int, from_critic_id: Int, to_critic_id: Int }
+data Repairs { reassigned: List<Reassigned> = [], unrepaired_ids: List<Int> = [] }
+
+pub data Report is Json {
+  moved_students: List<MovedStudent> = [],
+  passed_drafts: List<PassedDraft> = [],
+  critiques: Repairs = Repairs {},
+}
+
+// What a regrouping should reply.
+pub fn report(before: Project, after: Project) -> Report {
+  var changes = Report {}
+  for student_id in before.students() {
+    (from_team_id, to_team_id) = (before.team_of(student_id).id, after.team_of(student_id).id)
+    if from_team_id != to_team_id {
+      changes.moved_students.push(MovedStudent { student_id, from_team_id, to_team_id })
+    }
+  }
+
+  for work in before.works {
+    (from_team_id, to_team_id) = (work.team_id, after.work(work.id).team_id)
+    if from_team_id != to_team_id {
+      changes.passed_drafts.push(PassedDraft { work_id: work.id, from_team_id, to_team_id })
+    }
+
+    for at, now in after.critiques {
+      if now.work_id != work.id { continue }
+      if after.is_invalid(now) { changes.critiques.unrepaired_ids.push(now.id) }
+      (from_critic_id, to_critic_id) = (before.critiques[at].critic_id, now.critic_id)
+      if from_critic_id != to_critic_id {
+        changes.critiques.reassigned.push(Reassigned { critique_id: now.id, from_critic_id, to_critic_id })
+      }
+    }
+  }
+
+  changes
+}
