@@ -45,6 +45,37 @@ pub fn Project.is_invalid(self, critique: Critique) -> Bool {
   not critique.is_written and not @is_outsider(critique.critic_id, critique.work_id)
 }
 
+// ## Works
+
+pub fn Project.can_see(self, student: Int, work: Work) -> Bool {
+  work.maker_ids.has(student)
+    or @critics_of(work.id).has(student)
+    or (work.submitted_at is none and @team_of(student).id == work.team_id)
+}
+
+pub fn Project.works_seen_by(self, student: Int) -> List<Work> {
+  @works
+    .filter(work => @can_see(student, work))
+    .map(work => Work { ..work, mark: if work.maker_ids.has(student) { work.mark } else { none } })
+}
+
+// The status that refuses this student any change to the work, if one does.
+pub fn Project.refusal_to_change(self, student: Int, work: Work) -> Int? {
+  if not @can_see(student, work) { return 404 }
+  if work.submitted_at is not none { return 409 }
+  if @team_of(student).id != work.team_id { 403 } else { none }
+}
+
+// Only a maker may submit a draft, or credit a teammate.
+pub fn Project.refusal_as_maker(self, student: Int, work: Work) -> Int? {
+  @refusal_to_change(student, work) else if work.maker_ids.has(student) { none } else { 403 }
+}
+
+pub fn Work.credit(edit self, student: Int) {
+  @maker_ids.push_unique(student)
+  @maker_ids.sort()
+}
+
 // ## Seats
 
 pub fn Project.seat(edit self, student: Int, team_id: Int) {
@@ -68,7 +99,8 @@ pub fn Project.smallest_team(self, except: Int? = none) -> Int {
 // ## Critics
 
 pub fn Project.eligible_critics(self, work_id: Int) -> List<Int> {
-  @students().filter(student => @is_outsider(student, work_id) and not @critics_of(work_id).has(student))
+  @students()
+    .filter(student => @is_outsider(student, work_id) and not @critics_of(work_id).has(student))
 }
 
 pub fn Project.chosen_critic(self, work_id: Int) -> Int? {
@@ -133,7 +165,11 @@ pub fn report(before: Project, after: Project) -> Report {
       if after.is_invalid(now) { changes.critiques.unrepaired_ids.push(now.id) }
       (from_critic_id, to_critic_id) = (before.critiques[at].critic_id, now.critic_id)
       if from_critic_id != to_critic_id {
-        changes.critiques.reassigned.push(Reassigned { critique_id: now.id, from_critic_id, to_critic_id })
+        changes.critiques.reassigned.push(Reassigned {
+          critique_id: now.id,
+          from_critic_id,
+          to_critic_id,
+        })
       }
     }
   }

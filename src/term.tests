@@ -27,8 +27,8 @@ fn check_rules(before: Project, after: Project, class: Class) {
 
   for work in before.works {
     now = after.work(work.id)
-    if work.submitted_at is not none { expect now == work }
-    expect now.maker_ids == work.maker_ids
+    if work.submitted_at is not none { expect now == Work { ..work, mark: now.mark } }
+    expect work.maker_ids.all(maker => now.maker_ids.has(maker))
   }
 
   for draft in after.works.filter(work => work.submitted_at is none) {
@@ -44,7 +44,18 @@ fn check_rules(before: Project, after: Project, class: Class) {
 
   for critique in after.critiques {
     expect not after.work(critique.work_id).maker_ids.has(critique.critic_id)
-    if after.is_invalid(critique) { expect after.eligible_critics(critique.work_id).is_empty() }
+  }
+}
+
+// These hold as well, if the step was a regrouping.
+fn check_regrouping(before: Project, after: Project) {
+  for work in before.works {
+    now = after.work(work.id)
+    expect now == Work { ..work, team_id: now.team_id }
+  }
+
+  for critique in after.critiques.filter(critique => after.is_invalid(critique)) {
+    expect after.eligible_critics(critique.work_id).is_empty()
   }
 }
 
@@ -56,24 +67,51 @@ type Step =
   | combine
   | split
   | draft
+  | revise
+  | credit
   | submit
+  | mark
   | assign
   | write_critique
   | praise_team
+  | praise_work
+  | praise_student
+
+// Person 1 is the tutor.
+data Note is Json {
+  text: Text,
+  writer_id: Int = 1,
+  work_id: Int? = none,
+  critique_id: Int? = none,
+  team_id: Int? = none,
+}
 
 // `dice` chooses whom and what each step is about. `told` is each student's feedback.
-data Term { class: Class, dice: random.Rng, project: Project, told: Map<Int, List<Text>> = Map() }
+data Term { class: Class, dice: random.Rng, project: Project, told: Map<Int, List<Note>> = Map() }
 
 fn Term.pick<T: Copy>(edit self, choices: [T]) -> T { choices[@dice.below(choices.size)] }
 
-fn Term.pick_some(edit self, students: [Int]) -> List<Int> {
+fn Term.pick_some(edit self, students: [Int], at_least: Int = 1) -> List<Int> {
   var shuffled = copy students
   @dice.shuffle(edit shuffled)
-  shuffled[..1 + @dice.below(students.size)]
+  shuffled[..at_least + @dice.below(students.size + 1 - at_least)]
 }
 
-fn Term.tell(edit self, students: [Int], text: Str) {
-  for student in students { @told.get_or_insert(student, []).push(text) }
+// A work that suits the step is the likelier choice, so that most steps do something.
+fn Term.pick_work(edit self, project: Project, is_submitted: Bool = false) -> Work {
+  suited = project.works.filter(work => (work.submitted_at is not none) == is_submitted)
+  @pick(suited.repeat(3) + project.works)
+}
+
+// So is a student on the work's team.
+fn Term.pick_student(edit self, project: Project, work: Work) -> Int {
+  on_team = project.students().filter(student => project.team_of(student).id == work.team_id)
+  @pick(on_team.repeat(6) + project.students())
+}
+
+fn Term.tell(edit self, students: [Int], note: Note, reply: Reply) {
+  expect json.decode<List<Int>>(reply.json_at("recipient_ids")) == students
+  for student in students { @told.get_or_insert(student, []).push(note) }
 }
 
 // Expects the reply to be `status` if the call is allowed, and 409 if it isn't.
@@ -95,9 +133,18 @@ fn Term.move(edit self, edit project: Project) {
 fn Term.dissolve(edit self, edit project: Project) {
   before = copy project
   team = @pick(project.teams)
-  reply = studio.dissolve_team(team.id)
-  if not is_done(reply, 200, project.teams.size > 1) { return }
-  for student in team.student_ids { project.seat(student, project.smallest_team(team.id)) }
+  named =
+    @pick_some(team.student_ids, at_least: 0).map(student => (student, @pick(before.teams).id))
+  reply = studio.dissolve_team(team.id, named)
+  is_allowed = project.teams.size > 1 and named.all(((_, to)) => to != team.id)
+  if not is_done(reply, 200, is_allowed) { return }
+  for (student, to) in named { project.seat(student, to) }
+  for student in team.student_ids {
+    if project.team_of(student).id == team.id {
+      project.seat(student, project.smallest_team(team.id))
+    }
+  }
+
   settle(before, edit project, reply)
 }
 
@@ -134,20 +181,58 @@ fn Term.draft(edit self, edit project: Project) {
   project.works.push(Work { id, team_id: team.id, maker_ids: makers.sorted() })
 }
 
+fn Term.revise(edit self, edit project: Project, title: Str) {
+  work = @pick_work(project)
+  student = @pick_student(project, work)
+  body = json.object().put("version", work.version).put("title", title).put("body", "").finish()
+  refusal = project.refusal_to_change(student, work)
+  expect @class.by(student).put("/works/{work.id}", body).status() == (refusal else 200)
+  if refusal is not none { return }
+  project.work(work.id) = Work { ..work, title, version: work.version + 1 }
+  project.work(work.id).credit(student)
+}
+
+fn Term.credit(edit self, edit project: Project) {
+  work = @pick_work(project)
+  (student, helper) = (@pick_student(project, work), @pick_student(project, work))
+  status = project.refusal_as_maker(student, work)
+    else if project.team_of(helper).id == work.team_id { 204 } else { 409 }
+
+  expect @class.credit(student, work.id, helper).status() == status
+  if status == 204 { project.work(work.id).credit(helper) }
+}
+
 fn Term.submit(edit self, edit project: Project) {
-  work = @pick(project.works)
-  holder = work.maker_ids.first_where(maker => project.team_of(maker).id == work.team_id)
-  reply = @class.submit(holder else work.maker_ids[0], work.id)
-  if not is_done(reply, 204, work.submitted_at is none) { return }
+  work = @pick_work(project)
+  student = @pick_student(project, work)
+  refusal = project.refusal_as_maker(student, work)
+  expect @class.submit(student, work.id, work.version).status() == (refusal else 204)
+  if refusal is not none { return }
   project.work(work.id).submitted_at = tutor().get("/works/{work.id}").text_at("submitted_at")
 }
 
+fn Term.mark(edit self, edit project: Project) {
+  (work, points) = (@pick_work(project, is_submitted: true), @dice.below(101))
+  if is_done(studio.mark(work.id, points), 204, work.submitted_at is not none) {
+    project.work(work.id).mark = points
+  }
+}
+
+// Half of the time, the tutor names the critic.
 fn Term.assign(edit self, edit project: Project) {
-  work = @pick(project.works)
-  critic = project.chosen_critic(work.id)
-  reply = tutor().post("/works/{work.id}/critiques", "\{}")
-  is_allowed =
-    work.submitted_at is not none and project.critics_of(work.id).size < 5 and critic is not none
+  work = @pick_work(project, is_submitted: true)
+  named = @pick([some(@pick(project.students())), none])
+  reply = if named is some(student) {
+    assign_to(student, work.id)
+  } else {
+    tutor().post("/works/{work.id}/critiques", "\{}")
+  }
+
+  critic = named else project.chosen_critic(work.id)
+  is_allowed = work.submitted_at is not none
+    and project.critics_of(work.id).size < 5
+    and project.eligible_critics(work.id).any(student => student == critic)
+
   if is_done(reply, 201, is_allowed) and critic is some(critic_id) {
     project.critiques.push(Critique { id: reply.int_at("id"), work_id: work.id, critic_id })
   }
@@ -158,13 +243,18 @@ fn Term.write_critique(edit self, edit project: Project, text: Str) {
   reply = say(@class.by(critique.critic_id), "/critiques/{critique.id}", text)
   if not is_done(reply, 201, not critique.is_written) { return }
   critique.is_written = true
-  @tell(project.work(critique.work_id).maker_ids, text)
+  note = Note {
+    text,
+    writer_id: critique.critic_id,
+    work_id: critique.work_id,
+    critique_id: critique.id,
+  }
+
+  @tell(project.work(critique.work_id).maker_ids, note, reply)
 }
 
-fn Term.praise_team(edit self, project: Project, text: Str) {
-  team = @pick(project.teams)
-  expect say(tutor(), "/teams/{team.id}", text).status() == 201
-  @tell(team.student_ids, text)
+fn Term.praise(edit self, path: Str, students: [Int], note: Note) {
+  @tell(students, note, say(tutor(), path, note.text))
 }
 
 // ## Terms
@@ -177,24 +267,46 @@ fn Term.play(edit self, step: Step, label: Str) {
     :combine => @combine(edit project)
     :split => @split(edit project, label)
     :draft => @draft(edit project)
+    :revise => @revise(edit project, label)
+    :credit => @credit(edit project)
     :submit => @submit(edit project)
+    :mark => @mark(edit project)
     :assign => @assign(edit project)
     :write_critique => @write_critique(edit project, label)
-    :praise_team => @praise_team(project, label)
+    :praise_team => {
+      team = @pick(project.teams)
+      @praise("/teams/{team.id}", team.student_ids, Note { text: label, team_id: team.id })
+    }
+    :praise_work => {
+      work = @pick_work(project)
+      @praise("/works/{work.id}", work.maker_ids, Note { text: label, work_id: work.id })
+    }
+    :praise_student => {
+      student = @pick(project.students())
+      @praise("/students/{student}", [student], Note { text: label })
+    }
   }
 
   seen = look(project.id)
   check_rules(@project, seen, @class)
+  if step is :move | :dissolve | :combine | :split { check_regrouping(@project, seen) }
   expect seen == project
   @project = project
 }
 
-fn Term.check_portfolios(self) {
-  for student in @project.students() {
-    expect @class.heard(student) == (@told.get(student) else [])
-    works = @class.by(student).get("/students/{student}/portfolio").json_at("works.items")
-    expect json.decode<List<Work>>(works)
-      == @project.works.filter(work => work.maker_ids.has(student))
+// Each student is shown all that's theirs, and nothing else.
+fn Term.check_students(self) {
+  for student in @class.students {
+    portfolio = student.client.get("/students/{student.id}/portfolio")
+    expect json.decode<List<Note>>(portfolio.json_at("feedback.items"))
+      == (@told.get(student.id) else [])
+    expect json.decode<List<Work>>(portfolio.json_at("works.items"))
+      == @project.works.filter(work => work.maker_ids.has(student.id))
+
+    expect items<Work>(student.client.get("/projects/{@project.id}/works"))
+      == @project.works_seen_by(student.id)
+    expect items<Critique>(student.client.get("/projects/{@project.id}/critiques"))
+      == @project.critiques.filter(critique => critique.critic_id == student.id)
   }
 }
 
@@ -205,7 +317,7 @@ fn reach_midterm(class: Class) {
   _ = (class.draft([ann, bo]), class.draft([cy]))
 }
 
-type Steps = List<Step> where it.size <= 8
+type Steps = List<Step> where it.size <= 24
 
 test "the rules hold through any term" (steps: Steps, seed: Int) {
   set_time_limit(5m)
@@ -213,7 +325,7 @@ test "the rules hold through any term" (steps: Steps, seed: Int) {
     reach_midterm(class)
     var term = Term { class, dice: random.new(seed), project: look(1) }
     for at, step in steps { term.play(step, "step {at}") }
-    term.check_portfolios()
+    term.check_students()
   })
 }
 
@@ -225,9 +337,11 @@ test "a regrouping is done whole and once, whatever fails" {
     retrying = tutor().with_header("idempotency-key", "k")
     _ = simulate(() => retrying.post("/projects/1/dissolve", `{"team_id":1}`))
     check_rules(before, look(1), class)
+    check_regrouping(before, look(1))
 
     expect retrying.post("/projects/1/dissolve", `{"team_id":1}`).int_at("moved_students.size") == 2
     check_rules(before, look(1), class)
+    check_regrouping(before, look(1))
     expect studio.teams() == [[ann, cy, di], [bo, ed, flo]]
     expect tutor().get("/students/{ann}/portfolio").int_at("teams.size") == 2
   })
