@@ -65,9 +65,9 @@ pub fn teams(project: Int = 1) -> List<List<Int>> {
   rosters.map(team => team.student_ids)
 }
 
-// Starts a draft in project 1 by these teammates, and returns its id.
-pub fn Class.draft(self, teammates: [Int]) -> Int {
-  id = @by(teammates[0]).post("/projects/1/works", `{"title":"Pears"}`).int_at("id")
+// Starts a draft by these teammates, and returns its id.
+pub fn Class.draft(self, teammates: [Int], project: Int = 1) -> Int {
+  id = @by(teammates[0]).post("/projects/{project}/works", `{"title":"Pears"}`).int_at("id")
   for student in teammates[1..] { expect @credit(teammates[0], id, student).status() == 204 }
   id
 }
@@ -85,8 +85,8 @@ pub fn Class.submit(self, caller: Int, work: Int, version: Int = 1) -> Reply {
 }
 
 // Like `draft`, and submits it.
-pub fn Class.sketch(self, teammates: [Int]) -> Int {
-  id = @draft(teammates)
+pub fn Class.sketch(self, teammates: [Int], project: Int = 1) -> Int {
+  id = @draft(teammates, project)
   expect @submit(teammates[0], id).status() == 204
   id
 }
@@ -99,27 +99,26 @@ pub fn assign_to(critic: Int, work: Int) -> Reply {
   tutor().post("/works/{work}/critiques", json.object().put("critic_id", critic).finish())
 }
 
-// These regroup project 1.
-pub fn move_student(student: Int, team: Int) -> Reply {
-  tutor().post("/projects/1/move", json.encode(Move { student_id: student, team_id: team }))
+pub fn move_student(student: Int, team: Int, project: Int = 1) -> Reply {
+  tutor().post("/projects/{project}/move", json.encode(Move { student_id: student, team_id: team }))
 }
 
 data Move is Json { student_id: Int, team_id: Int }
 
-pub fn dissolve_team(team: Int, named: [(Int, Int)] = []) -> Reply {
+pub fn dissolve_team(team: Int, named: [(Int, Int)] = [], project: Int = 1) -> Reply {
   moves = named.map(((student_id, team_id)) => Move { student_id, team_id })
   tutor()
-    .post("/projects/1/dissolve", json.object().put("team_id", team).put("moves", moves).finish())
+    .post("/projects/{project}/dissolve", json.object().put("team_id", team).put("moves", moves).finish())
 }
 
-pub fn combine_teams(team: Int, into: Int) -> Reply {
+pub fn combine_teams(team: Int, into: Int, project: Int = 1) -> Reply {
   body = json.object().put("team_id", team).put("into_team_id", into)
-  tutor().post("/projects/1/combine", body.finish())
+  tutor().post("/projects/{project}/combine", body.finish())
 }
 
-pub fn split_team(team: Int, students: List<Int>, name: Str) -> Reply {
+pub fn split_team(team: Int, students: List<Int>, name: Str, project: Int = 1) -> Reply {
   body = json.object().put("team_id", team).put("student_ids", students).put("name", name)
-  tutor().post("/projects/1/split", body.finish())
+  tutor().post("/projects/{project}/split", body.finish())
 }
 
 data Assigned is Json { critic_id: Int }

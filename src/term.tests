@@ -4,7 +4,7 @@ import json { Json }
 import random
 import server/scenarios { Reply }
 import ./model { Critique, Project, Report, Team, Work }
-import ./studio { Class, ann, assign_to, bo, cy, di, ed, flo, say, tutor, with_class }
+import ./studio { Class, User, ann, assign_to, bo, cy, di, ed, flo, say, tutor, with_class }
 
 with scenarios
 
@@ -76,6 +76,7 @@ type Step =
   | praise_team
   | praise_work
   | praise_student
+  | enroll
 
 // Person 1 is the tutor.
 data Note is Json {
@@ -86,8 +87,15 @@ data Note is Json {
   team_id: Int? = none,
 }
 
-// `dice` chooses whom and what each step is about. `told` is each student's feedback.
-data Term { class: Class, dice: random.Rng, project: Project, told: Map<Int, List<Note>> = Map() }
+data Term {
+  class: Class,
+  dice: random.Rng,  // It chooses whom and what each step is about.
+  projects: List<Project>,
+
+  // Each student's feedback, and the teams that they've been on in each project.
+  told: Map<Int, List<Note>> = Map(),
+  team_ids: Map<(Int, Int), List<Int>> = Map(),
+}
 
 fn Term.pick<T: Copy>(edit self, choices: [T]) -> T { choices[@dice.below(choices.size)] }
 
@@ -125,7 +133,7 @@ fn is_done(reply: Reply, status: Int, is_allowed: Bool) -> Bool {
 fn Term.move(edit self, edit project: Project) {
   before = copy project
   (student, team) = (@pick(project.students()), @pick(project.teams))
-  reply = studio.move_student(student, team.id)
+  reply = studio.move_student(student, team.id, project.id)
   project.seat(student, team.id)
   settle(before, edit project, reply)
 }
@@ -135,7 +143,7 @@ fn Term.dissolve(edit self, edit project: Project) {
   team = @pick(project.teams)
   named =
     @pick_some(team.student_ids, at_least: 0).map(student => (student, @pick(before.teams).id))
-  reply = studio.dissolve_team(team.id, named)
+  reply = studio.dissolve_team(team.id, named, project.id)
   is_allowed = project.teams.size > 1 and named.all(((_, to)) => to != team.id)
   if not is_done(reply, 200, is_allowed) { return }
   for (student, to) in named { project.seat(student, to) }
@@ -151,7 +159,7 @@ fn Term.dissolve(edit self, edit project: Project) {
 fn Term.combine(edit self, edit project: Project) {
   before = copy project
   (team, into) = (@pick(project.teams), @pick(project.teams))
-  reply = studio.combine_teams(team.id, into.id)
+  reply = studio.combine_teams(team.id, into.id, project.id)
   if not is_done(reply, 200, team.id != into.id) { return }
   for student in team.student_ids { project.seat(student, into.id) }
   settle(before, edit project, reply)
@@ -161,7 +169,7 @@ fn Term.split(edit self, edit project: Project, name: Str) {
   before = copy project
   team = project.team_of(@pick(project.students()))
   leavers = @pick_some(team.student_ids)
-  reply = studio.split_team(team.id, leavers, name)
+  reply = studio.split_team(team.id, leavers, name, project.id)
   if not is_done(reply, 200, leavers.size < team.student_ids.size) { return }
   new_id = reply.int_at("moved_students.0.to_team_id")
   expect before.teams.all(older => older.id < new_id)
@@ -177,7 +185,7 @@ fn settle(before: Project, edit project: Project, reply: Reply) {
 fn Term.draft(edit self, edit project: Project) {
   team = @pick(project.teams)
   makers = @pick_some(team.student_ids)
-  id = @class.draft(makers)
+  id = @class.draft(makers, project.id)
   project.works.push(Work { id, team_id: team.id, maker_ids: makers.sorted() })
 }
 
@@ -259,8 +267,51 @@ fn Term.praise(edit self, path: Str, students: [Int], note: Note) {
 
 // ## Terms
 
+fn Term.new(class: Class, seed: Int) -> Term {
+  var term = Term { class, dice: random.new(seed), projects: [look(1), look(2)] }
+  term.note_teams()
+  term
+}
+
+fn Term.note_teams(edit self) {
+  for project in @projects {
+    for student in project.students() {
+      edit team_ids = @team_ids.get_or_insert((student, project.id), [])
+      team_ids.push(project.team_of(student).id)
+      team_ids.dedup()
+    }
+  }
+}
+
+// Every project is checked after each step, since a step in one mustn't disturb another.
 fn Term.play(edit self, step: Step, label: Str) {
-  var project = copy @project
+  before = copy @projects
+  if step is :enroll {
+    @enroll(label)
+  } else {
+    at = @dice.below(@projects.size)
+    var project = copy @projects[at]
+    @play_in(edit project, step, label)
+    @projects[at] = project
+  }
+
+  for at, was in before {
+    seen = look(was.id)
+    check_rules(was, seen, @class)
+    if step is :move | :dissolve | :combine | :split { check_regrouping(was, seen) }
+    expect seen == @projects[at]
+  }
+
+  @note_teams()
+}
+
+fn Term.enroll(edit self, name: Str) {
+  student = studio.enroll(name)
+  for edit project in @projects { project.seat(student.id, project.smallest_team()) }
+  @class.students.push(student)
+}
+
+fn Term.play_in(edit self, edit project: Project, step: Step, label: Str) {
   match step {
     :move => @move(edit project)
     :dissolve => @dissolve(edit project)
@@ -285,28 +336,32 @@ fn Term.play(edit self, step: Step, label: Str) {
       student = @pick(project.students())
       @praise("/students/{student}", [student], Note { text: label })
     }
+    :enroll => panic("it isn't in one project")
   }
-
-  seen = look(project.id)
-  check_rules(@project, seen, @class)
-  if step is :move | :dissolve | :combine | :split { check_regrouping(@project, seen) }
-  expect seen == project
-  @project = project
 }
+
+data Stay is Json { team_id: Int, left_at: Text? }
 
 // Each student is shown all that's theirs, and nothing else.
 fn Term.check_students(self) {
-  for student in @class.students {
-    portfolio = student.client.get("/students/{student.id}/portfolio")
-    expect json.decode<List<Note>>(portfolio.json_at("feedback.items"))
-      == (@told.get(student.id) else [])
+  works = @projects.flat_map(project => project.works).sorted_by(work => work.id)
+  for User { id, client } in @class.students {
+    portfolio = client.get("/students/{id}/portfolio")
+    expect json.decode<List<Note>>(portfolio.json_at("feedback.items")) == (@told.get(id) else [])
     expect json.decode<List<Work>>(portfolio.json_at("works.items"))
-      == @project.works.filter(work => work.maker_ids.has(student.id))
+      == works.filter(work => work.maker_ids.has(id))
 
-    expect items<Work>(student.client.get("/projects/{@project.id}/works"))
-      == @project.works_seen_by(student.id)
-    expect items<Critique>(student.client.get("/projects/{@project.id}/critiques"))
-      == @project.critiques.filter(critique => critique.critic_id == student.id)
+    stays = json.decode<List<Stay>>(portfolio.json_at("teams"))
+    expect stays.map(stay => stay.team_id)
+      == @projects.flat_map(project => @team_ids[(id, project.id)])
+    expect stays.filter(stay => stay.left_at is none).map(stay => stay.team_id)
+      == @projects.map(project => project.team_of(id).id)
+
+    for project in @projects {
+      expect items<Work>(client.get("/projects/{project.id}/works")) == project.works_seen_by(id)
+      expect items<Critique>(client.get("/projects/{project.id}/critiques"))
+        == project.critiques.filter(critique => critique.critic_id == id)
+    }
   }
 }
 
@@ -317,13 +372,20 @@ fn reach_midterm(class: Class) {
   _ = (class.draft([ann, bo]), class.draft([cy]))
 }
 
+// Its teams cut across the first project's.
+fn add_second_project(class: Class) {
+  project = studio.start_project([[ann, cy, ed], [bo, di], [flo]]).int_at("id")
+  _ = (assign_to(bo, class.sketch([ann, cy], project)), class.draft([ann, cy, ed], project))
+}
+
 type Steps = List<Step> where it.size <= 24
 
 test "the rules hold through any term" (steps: Steps, seed: Int) {
   set_time_limit(5m)
   with_class(class => {
     reach_midterm(class)
-    var term = Term { class, dice: random.new(seed), project: look(1) }
+    add_second_project(class)
+    var term = Term(class, seed)
     for at, step in steps { term.play(step, "step {at}") }
     term.check_students()
   })
