@@ -35,7 +35,8 @@
 - A work has one mark, from 0 to 100, which a tutor can correct. Only its authors and tutors see it.
 - Only submitted work is critiqued. When the service chooses a critic, it takes the eligible student
   with the fewest critiques in that project, written or not, and then the first to join the class.
-- Each regrouping tries again to repair the critiques that an earlier one couldn't.
+- Each regrouping tries again to repair its project's critiques that an earlier one couldn't. So a
+  student who joins the class late only takes one over at the next regrouping.
 - Feedback goes to a work's makers or a team's members as they are when it's written. So someone who
   joins a team or a draft later doesn't get what came before. It names its writer, and is final.
 - Feedback is listed in the order that it was given. Its ids are random, so they don't show how much

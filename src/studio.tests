@@ -107,8 +107,10 @@ data Move is Json { student_id: Int, team_id: Int }
 
 pub fn dissolve_team(team: Int, named: [(Int, Int)] = [], project: Int = 1) -> Reply {
   moves = named.map(((student_id, team_id)) => Move { student_id, team_id })
-  tutor()
-    .post("/projects/{project}/dissolve", json.object().put("team_id", team).put("moves", moves).finish())
+  tutor().post(
+    "/projects/{project}/dissolve",
+    json.object().put("team_id", team).put("moves", moves).finish(),
+  )
 }
 
 pub fn combine_teams(team: Int, into: Int, project: Int = 1) -> Reply {

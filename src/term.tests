@@ -47,7 +47,7 @@ fn check_rules(before: Project, after: Project, class: Class) {
   }
 }
 
-// These hold as well, if the step was a regrouping.
+// These hold as well, of a project that has just been regrouped.
 fn check_regrouping(before: Project, after: Project) {
   for work in before.works {
     now = after.work(work.id)
@@ -178,6 +178,7 @@ fn Term.split(edit self, edit project: Project, name: Str) {
 }
 
 fn settle(before: Project, edit project: Project, reply: Reply) {
+  check_regrouping(before, look(before.id))
   project.settle(before)
   expect json.decode<Report>(reply.body) == model.report(before, project)
 }
@@ -298,7 +299,6 @@ fn Term.play(edit self, step: Step, label: Str) {
   for at, was in before {
     seen = look(was.id)
     check_rules(was, seen, @class)
-    if step is :move | :dissolve | :combine | :split { check_regrouping(was, seen) }
     expect seen == @projects[at]
   }
 
@@ -388,6 +388,67 @@ test "the rules hold through any term" (steps: Steps, seed: Int) {
     var term = Term(class, seed)
     for at, step in steps { term.play(step, "step {at}") }
     term.check_students()
+  })
+}
+
+// The rarer turns of a term, which a short one seldom reaches.
+type Event =
+  | draft_passed_in_a_tie
+  | passed_draft_gained_maker
+  | draft_gained_maker_after_feedback
+  | critique_left_unrepaired
+  | critique_repaired_later
+  | critique_passed_to_late_student
+
+// `passed` has the drafts that have changed teams so far.
+fn Term.events(self, before: Project, after: Project, edit passed: Set<Int>) -> List<Event> {
+  var events = List<Event>()
+  for was in before.works {
+    now = after.work(was.id)
+    if now.team_id != was.team_id {
+      passed.add(was.id)
+      held = after.count_on(now.team_id, now.maker_ids)
+      if after.teams.count(team => after.count_on(team.id, now.maker_ids) == held) > 1 {
+        events.push(:draft_passed_in_a_tie)
+      }
+    }
+
+    if now.maker_ids == was.maker_ids { continue }
+    if passed.has(was.id) { events.push(:passed_draft_gained_maker) }
+    if @told.any((_, notes) => notes.any(note => note.work_id == was.id)) {
+      events.push(:draft_gained_maker_after_feedback)
+    }
+  }
+
+  for at, was in before.critiques {
+    now = after.critiques[at]
+    if after.is_invalid(now) { events.push(:critique_left_unrepaired) }
+    if now.critic_id == was.critic_id { continue }
+    if before.is_invalid(was) { events.push(:critique_repaired_later) }
+    if now.critic_id > flo { events.push(:critique_passed_to_late_student) }
+  }
+
+  events
+}
+
+// If a change to the steps keeps these from reaching an event, choose other seeds.
+test "the rules hold through a long term, which has every rare event" {
+  set_time_limit(5m)
+  seed = each(1, 5, 12)
+  with_class(class => {
+    reach_midterm(class)
+    add_second_project(class)
+    var term = Term(class, seed), passed = Set<Int>(), reached = Set<Event>()
+    for at in 0..200 {
+      before = copy term.projects
+      term.play(term.pick(Step.all), "step {at}")
+      for n, was in before {
+        reached.extend(term.events(was, term.projects[n], edit passed))
+      }
+    }
+
+    term.check_students()
+    expect Event.all.filter(event => not reached.has(event)) == []
   })
 }
 
