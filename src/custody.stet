@@ -14,6 +14,8 @@ spec fn headcount(students: [PersonId], team: TeamId, seats: Seats) -> Int {
 pub fn next_team(draft: Draft, before: Seats, after: Seats) -> TeamId {
   require draft.maker_ids.any(maker => after.has(maker))
 
+  claim never panics
+
   // No team has more of its makers.
   claim every team: TeamId {
     headcount(draft.maker_ids, team, after) <= headcount(draft.maker_ids, result, after)
@@ -28,6 +30,14 @@ pub fn next_team(draft: Draft, before: Seats, after: Seats) -> TeamId {
 
   makers = tally(draft.maker_ids, after)
   holders = tally(draft.maker_ids.filter(maker => before.get(maker) == draft.team_id), after)
+
+  // A maker has a seat, so there's a team to choose.
+  prove every maker in draft.maker_ids {
+    if after.get(maker) is some(team) {
+      headcount(draft.maker_ids, team, after) > 0 and makers.has(team)
+    }
+  }
+
   makers.keys()
       .min_by(team => (-makers[team], team != draft.team_id, -(holders.get(team) else 0), team))
     else panic("a maker has a seat")

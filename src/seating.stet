@@ -81,6 +81,7 @@ pub spec fn may_seat(change: Change, seats: Seats, student: PersonId, team: Team
 // ## Making a change
 
 pub fn reseat(seats: Seats, change: Change) -> Seats {
+  claim never panics
   claim succeeds == is_allowed(change, seats)
   claim if succeeds {
     every student: PersonId { may_seat(change, seats, student, result.get(student)) }
