@@ -1,5 +1,6 @@
 import json
 import server/access_test { Customer }
+import server/request_search
 import server/scenarios
 import ./studio {
   assign_to, enroll, dissolve_team, mark, move_student, red, say, split_team, tutor, with_server,
@@ -88,4 +89,11 @@ test "no route shows or changes another student's work or feedback" {
     :shared("GET /projects"),
     :shared("GET /projects/:id"),
   ])
+}
+
+// A request that broke one of the database's rules would get a 500. Each seed sends 750, and takes
+// several seconds. For a longer search, make it a parameter of the type `request_search.Seed`.
+test "no request breaks a rule or panics" {
+  set_time_limit(5m)
+  request_search.run(with_project, each(0, 1, 2, 3), set_up_pair)
 }
