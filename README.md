@@ -79,21 +79,42 @@ NOTES.md has the rules, and what was decided where the spec is silent.
 
 ## What's proved, checked and tested
 
-**Proved,** for every input, of the functions that work out a regrouping:
-- A regrouping that succeeds leaves the same students, each on one team. A move, a combine or a split
-  moves exactly the students that it should. A dissolve empties its team into existing teams, and
-  moves nobody else.
+**Proved,** for every input, of the functions that the routes call to work out a regrouping:
+- A move, a dissolve, a combine or a split is refused exactly when it makes no sense, as when a team
+  has ended, a student is named twice or isn't on the team, or a split would leave a side empty.
+- Otherwise the same students have seats, each on one team. A move, a combine or a split moves
+  exactly the students that it should. A dissolve sends each student that the tutor named where the
+  tutor said, sends the rest to other existing teams, and moves nobody else.
 - A draft goes to a team that has one of its contributors, and no team has more of them. It only
   leaves its team for one that has more.
 - A repair leaves valid and written critiques alone, and drops none. A new critic is never an author,
   an author's teammate, or that work's critic already. An invalid critique is only left if nobody can
   take it over.
 
-**Checked by the database** at each commit: every student has exactly one team in each project, a
-submitted work and its authors never change, no critic made the work, and a written critique keeps
-its critic. The build fails if any module but the one for marking takes write access to marks.
+Those proofs stop at the SQL. Giving the functions the right rows, and a split a new team, and saving
+their answers, are only tested. That a draft has a contributor with a seat is checked on every call.
 
-**Only tested:** reading and saving the rows around those functions, how ties are broken, where a
-dissolved team's members go, when a split or a dissolve is refused, who gets feedback, what a
-portfolio has, and who may see or do what. The tests include generated terms, calls that race,
-crashes during a regrouping, a busy class on two servers, and the largest project.
+**Proved of every route,** including any that's added: it only writes in a transaction that has taken
+the class's lock. That doesn't cover migrations, or the library's own writes. That the lock is taken
+before anything is read, and that it keeps writes apart, are only tested.
+
+**Checked by the database** at each commit:
+- Every student has exactly one team in each project.
+- A submitted work and its authors never change, and its mark isn't deleted or moved to another work.
+- No critic made the work, no critique is deleted, and a written one keeps its critic.
+- New feedback goes to exactly a work's makers, a team's members or one person. After that, neither
+  it nor its recipients can be changed, added to or deleted.
+
+The build also fails if any module but the one for marking asks for write access to marks.
+
+**Only tested:**
+- How ties are broken, which team a late student or an unnamed member of a dissolved one goes to,
+  which eligible critic is chosen, what a regrouping reports, and what a portfolio has. Generated
+  terms of up to 200 steps, with two projects and late students, are compared with a plain model.
+- Who may see or do what, on every route.
+- That a student's replies don't depend on a classmate's marks or feedback. One scene is played with
+  and without them, and the replies are compared byte for byte. That leaves out timing, and one thing
+  that does depend on them: a written critique is never passed to another student. Works and
+  critiques are numbered in order, so a student can tell about how many there are.
+- Calls that race, crashes during a regrouping, thousands of generated requests, a busy class on two
+  servers, and the largest project.
