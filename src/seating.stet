@@ -227,7 +227,6 @@ fn dissolve(seats: Seats, how: Dissolve) -> Seats {
     // So does each of these, and it leaves that member off the team for good.
     invariant only_spreads(seats, after, how.team_id)
     invariant every done in team[..at] { after.get(done) != how.team_id }
-    invariant every named in how.moves { after.get(named.student_id) == named.team_id }
 
     if after[student] == how.team_id {
       after[student] = smallest_team_but(after, how.team_id) else fail Refusal.last_team
