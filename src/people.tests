@@ -1,5 +1,6 @@
-import server/scenarios { anonymous }
-import ./studio { enroll, tutor, with_server }
+import tasks
+import server/scenarios { anonymous, wait }
+import ./studio { enroll, tutor, with_server, with_token }
 
 with scenarios
 
@@ -14,6 +15,23 @@ test "only tutors add people and hand out tokens, and a new token ends the last 
     expect ann.client.post("/people/{ann.id}/token", "").status() == 403
     expect tess.client.post("/people/{ann.id}/token", "").status() == 201
     expect ann.client.get("/me").status() == 401
+  })
+}
+
+test "whoever has a stolen token can't keep it alive by a request that they've already begun" {
+  with_server(() => {
+    tess = enroll("tess", "tutor")
+    (thief, path) = (tess.client.with_slow_body(2s), "/people/{tess.id}/token")
+    (renewed, replaced) = tasks.all(
+      () => thief.post(path, "\{}"),
+      () => {
+        wait(1s)
+        tutor().post(path, "")
+      },
+    )
+
+    expect renewed.status() == 401
+    expect with_token("tess", replaced.text_at("token")).get("/me").status() == 200
   })
 }
 
