@@ -20,15 +20,18 @@ pub type Role = student | tutor
 pub Role is Json
 pub Role is Row
 
+// Whose token a request came with, and which. The admin's is a setting, and has no stored hash.
+pub type Bearer { person_id: PersonId, token_hash: [u8; 32]? }
+
 // Anyone in the class, who is reading.
 pub check Member { pub readonly id: PersonId, role: Role }
 
-pub Member is verbs.Caller<Text> {
+pub Member is verbs.Caller<Bearer> {
   checks = []
   may_write = false
   never_refuses = true
-  fn admit(take by: SignedIn<Text>, _given: (), edit _tx: NoDatabase) -> Member {
-    Member { id: person_id(by.id), role: Role.all[by.role] }
+  fn admit(take by: SignedIn<Bearer>, _given: (), edit _tx: NoDatabase) -> Member {
+    Member { id: by.id.person_id, role: Role.all[by.role] }
   }
 }
 
@@ -36,20 +39,20 @@ pub Member is verbs.Caller<Text> {
 pub check Tutor { pub readonly id: PersonId }
 pub check Student { pub readonly id: PersonId }
 
-pub Tutor is verbs.Caller<Text> {
+pub Tutor is verbs.Caller<Bearer> {
   checks = ["tutor"]
-  fn admit(take by: Staff<Text>, _given: (), edit tx: Tx) -> Tutor {
+  fn admit(take by: Staff<Bearer>, _given: (), edit tx: Tx) -> Tutor {
     take_turn(edit tx)
-    Tutor { id: person_id(by.id) }
+    Tutor { id: by.id.person_id }
   }
 }
 
-pub Student is verbs.Caller<Text> {
+pub Student is verbs.Caller<Bearer> {
   checks = ["student"]
-  fn admit(take by: SignedIn<Text>, _given: (), edit tx: Tx) -> Student {
+  fn admit(take by: SignedIn<Bearer>, _given: (), edit tx: Tx) -> Student {
     if by.role != Int(Role.student) { fail error.forbidden("only a student can do that") }
     take_turn(edit tx)
-    Student { id: person_id(by.id) }
+    Student { id: by.id.person_id }
   }
 }
 
@@ -79,11 +82,11 @@ pub check Portfolio { pub readonly student_id: PersonId }
 
 pub data OfStudent { id: PersonId }
 
-pub Portfolio is verbs.Caller<Text> {
+pub Portfolio is verbs.Caller<Bearer> {
   checks = ["that student or a tutor"]
   may_write = false
-  fn admit(take by: SignedIn<Text>, given: OfStudent, edit tx: Tx) -> Portfolio {
-    if by.role != Int(Role.tutor) and person_id(by.id) != given.id { fail error.not_found() }
+  fn admit(take by: SignedIn<Bearer>, given: OfStudent, edit tx: Tx) -> Portfolio {
+    if by.role != Int(Role.tutor) and by.id.person_id != given.id { fail error.not_found() }
     check_is_student(edit tx, given.id)
     Portfolio { student_id: given.id }
   }
@@ -95,30 +98,31 @@ pub fn check_is_student(edit tx: Tx, id: PersonId) {
   _ = error.found(tx.one<Int>("select id from {people()} where id = {id} and role = 'student'"))
 }
 
-fn person_id(signed_in_as: Str) -> PersonId {
-  PersonId(signed_in_as.to_int() else panic("sign_in only gives ids that are numbers"))
-}
-
 // The first migration adds this person, who is a tutor.
-const admin_id: Str = "1"
+const admin = Bearer { person_id: PersonId(1), token_hash: none }
 
-data TokenOwner is Row { id: Int, role: Role }
+data TokenOwner is Row { id: PersonId, role: Role }
 
 // The admin's token is a setting. Every other is stored, as its hash.
-pub fn sign_in(request: http.SignInRequest, admin_token: keys.Key) -> auth.SignIn<Text> {
+pub fn sign_in(request: http.SignInRequest, admin_token: keys.Key) -> auth.SignIn<Bearer> {
   proof = auth.verify_key("ADMIN_TOKEN", request.bearer(), admin_token) catch e {
     return auth.key_unavailable(e)
   }
 
   if proof is not none {
-    return auth.by_proof_lookup(proof, _ => :found(copy admin_id, Int(Role.tutor)))
+    return auth.by_proof_lookup_with_id(proof, _ => :found(admin, Int(Role.tutor)), account_id)
   }
 
-  auth.by_hash(request.bearer(), hash => {
-    owner = People.whole().find_by_token<TokenOwner>("token_hash", hash) else return :unknown
-    :found("{owner.id}", Int(owner.role))
-  })
+  auth.by_hash_with_id(request.bearer(), find_bearer, account_id)
 }
+
+fn find_bearer(take token_hash: [u8; 32]) -> auth.LookupResult<Bearer> {
+  owner = People.whole().find_by_token<TokenOwner>("token_hash", token_hash) else return :unknown
+  :found(Bearer { person_id: owner.id, token_hash }, Int(owner.role))
+}
+
+// A person's idempotency keys are kept under this, so they outlast a token.
+fn account_id(bearer: Bearer) -> Text { "{Int(bearer.person_id)}" }
 
 // ## People
 // The whole class may see who is in it.

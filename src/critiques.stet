@@ -6,7 +6,7 @@ import server/db { Page, Tx }
 import server/http { Created }
 import server/row
 import server/verbs { Verbs }
-import ./access { Member, Tutor }
+import ./access { Bearer, Member, Tutor }
 import ./critics { Critique, Loads, Submission }
 import ./ids { CritiqueId, PersonId, ProjectId, WorkId }
 import ./inputs { Paging }
@@ -16,7 +16,7 @@ import ./works
 // A regrouping reads all of a project's critiques at once.
 const max_critiques_of_work = 5
 
-pub fn add_routes(edit router: http.Router<Text>) {
+pub fn add_routes(edit router: http.Router<Bearer>) {
   router.query("GET /projects/:id/critiques", list_critiques)
   router.change("POST /works/:id/critiques", assign)
 }

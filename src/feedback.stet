@@ -8,11 +8,11 @@ import unicode
 import server/db { Tx }
 import server/http { Created }
 import server/verbs { Verbs }
-import ./access { Student, Tutor, Writer }
+import ./access { Bearer, Student, Tutor, Writer }
 import ./ids { CritiqueId, FeedbackId, PersonId, TeamId, WorkId }
 import ./works
 
-pub fn add_routes(edit router: http.Router<Text>) {
+pub fn add_routes(edit router: http.Router<Bearer>) {
   router.change("POST /critiques/:id/feedback", write_critique)
   router.change("POST /works/:id/feedback", give_to_makers)
   router.change("POST /teams/:id/feedback", give_to_team)

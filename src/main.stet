@@ -8,7 +8,7 @@ import system
 import server/config
 import server/db { Db }
 import server/http
-import ./access { Role }
+import ./access { Bearer, Role }
 import ./critiques
 import ./database
 import ./feedback
@@ -23,7 +23,7 @@ import ./works
 // rows rely on that.
 claim before Db.write inside db.change { access.take_turn returned _ }
 
-fn add_routes(edit router: http.Router<Text>) {
+fn add_routes(edit router: http.Router<Bearer>) {
   people.add_routes(edit router)
   projects.add_routes(edit router)
   works.add_routes(edit router)

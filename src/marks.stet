@@ -3,11 +3,13 @@ import json { Json }
 import server/db { Tx }
 import server/http
 import server/verbs { Verbs }
-import ./access { Tutor }
+import ./access { Bearer, Tutor }
 import ./ids { WorkId }
 import ./works
 
-pub fn add_routes(edit router: http.Router<Text>) { router.change("PUT /works/:id/mark", set_mark) }
+pub fn add_routes(edit router: http.Router<Bearer>) {
+  router.change("PUT /works/:id/mark", set_mark)
+}
 
 type Points = Int where 0 <= it <= 100
 data NewMark is Json { mark: Points }

@@ -7,7 +7,7 @@ import server/db { Page, Tx }
 import server/http { Created }
 import server/row
 import server/verbs { Verbs }
-import ./access { Member, Role, Tutor }
+import ./access { Bearer, Member, Role, Tutor }
 import ./ids { PersonId }
 import ./inputs { Name, Paging }
 import ./projects
@@ -15,7 +15,7 @@ import ./projects
 // A regrouping reads all of a project's seats at once.
 const max_students = 500
 
-pub fn add_routes(edit router: http.Router<Text>) {
+pub fn add_routes(edit router: http.Router<Bearer>) {
   router.read("GET /me", show_self)
   router.read("GET /people", list_people)
   router.change("POST /people", add_person)

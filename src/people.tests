@@ -35,6 +35,17 @@ test "whoever has a stolen token can't keep it alive by a request that they've a
   })
 }
 
+test "a write that's retried with a new token isn't done twice" {
+  with_server(() => {
+    tess = enroll("tess", "tutor")
+    add_ann = `{"name":"ann","role":"student"}`
+    first = tess.client.with_header("idempotency-key", "k").post("/people", add_ann)
+    renewed = with_token("tess", tutor().post("/people/{tess.id}/token", "").text_at("token"))
+    expect renewed.with_header("idempotency-key", "k").post("/people", add_ann).body == first.body
+    expect tutor().get("/people").int_at("items.size") == 3
+  })
+}
+
 test "a name can't be blank" {
   with_server(() => {
     expect tutor().post("/people", `{"name":" ","role":"student"}`).status() == 400

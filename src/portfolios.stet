@@ -4,12 +4,12 @@ import sql { Row }
 import server/db { Page, Tx }
 import server/http
 import server/verbs { Verbs }
-import ./access { Portfolio }
+import ./access { Bearer, Portfolio }
 import ./ids { CritiqueId, FeedbackId, PersonId, ProjectId, TeamId, WorkId }
 import ./inputs { Paging }
 import ./works { Work }
 
-pub fn add_routes(edit router: http.Router<Text>) {
+pub fn add_routes(edit router: http.Router<Bearer>) {
   router.query("GET /students/:id/portfolio", show_portfolio)
 
   // These continue a portfolio's lists, from their `next`.

@@ -6,12 +6,12 @@ import server/db { Page, Tx }
 import server/http { Created }
 import server/row
 import server/verbs { Verbs }
-import ./access { Member, Tutor }
+import ./access { Bearer, Member, Tutor }
 import ./ids { PersonId, ProjectId, TeamId }
 import ./inputs { Name, Paging }
 import ./seating { Seats }
 
-pub fn add_routes(edit router: http.Router<Text>) {
+pub fn add_routes(edit router: http.Router<Bearer>) {
   router.read("GET /projects", list_projects)
   router.query("GET /projects/:id", show_project)
 

@@ -5,7 +5,7 @@ import sql { Row }
 import server/db { Tx }
 import server/http
 import server/verbs { Verbs }
-import ./access { Tutor }
+import ./access { Bearer, Tutor }
 import ./critics { Critique, Submission }
 import ./critiques
 import ./custody { Draft }
@@ -14,7 +14,7 @@ import ./inputs { Name }
 import ./projects
 import ./seating { Change, Combine, Dissolve, Move, Refusal, Seats, Split }
 
-pub fn add_routes(edit router: http.Router<Text>) {
+pub fn add_routes(edit router: http.Router<Bearer>) {
   // At the quotas, a regrouping may find new critics for 10,000 critiques.
   router.with(http.Options { cpu: 5s }, group => {
     group.change("POST /projects/:id/move", move)

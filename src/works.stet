@@ -7,7 +7,7 @@ import server/db { Page, Tx }
 import server/http { Created }
 import server/row
 import server/verbs { Verbs }
-import ./access { Member, Student, Tutor, Usage }
+import ./access { Bearer, Member, Student, Tutor, Usage }
 import ./ids { PersonId, ProjectId, TeamId, WorkId }
 import ./inputs { Name, Paging }
 import ./projects
@@ -18,7 +18,7 @@ const max_works_in_project = 2_000
 // So that one student can't use up a project's room.
 const max_works_started = 100
 
-pub fn add_routes(edit router: http.Router<Text>) {
+pub fn add_routes(edit router: http.Router<Bearer>) {
   router.query("GET /projects/:id/works", list_works)
   router.change("POST /projects/:id/works", start_draft)
   router.read("GET /works/:id", show_work)
