@@ -74,7 +74,19 @@ Class is auth.TenantKind { name = "class" }
 fn take_turn(edit tx: Tx) {
   claim if succeeds { Tx.lock returned _ }
 
+  // Replacing a token takes a turn too, so one that's good now is good until the commit.
+  claim before check_token { Tx.lock returned _ }
+  claim if succeeds { check_token returned _ }
+
   tx.lock(owned.any_tenant<Class>("the class"))
+}
+
+// Fails if the token has been replaced since the request signed in with it.
+fn check_token(edit tx: Tx, bearer: Bearer) {
+  token_hash = bearer.token_hash else return
+  if tx.one<Int>("select id from {people()} where token_hash = {token_hash}") is none {
+    fail error.new(401, "your token has been replaced", code: "token_replaced")
+  }
 }
 
 // The portfolio of the student in the path, which only they and tutors may read.

@@ -1,0 +1,88 @@
+// Much can happen between a write's arrival and its turn. These scenes hold up each kind of write.
+import tasks
+import server/scenarios { Reply, TestClient, wait }
+import server/test_db
+import ./access { Role }
+import ./studio { User, ann, assign_to, cy, enroll, tutor, with_class }
+
+with scenarios
+
+// A write that succeeds if it's sent in `with_each_write`'s class.
+data Write { by: Role, method: Str = "POST", path: Str, body: Str }
+
+const words: Str = `{"text":"Too dark"}`
+
+// One for each route that writes.
+const writes: List<Write> = [
+  Write { by: :tutor, path: "/people", body: `{"name":"hal","role":"student"}` },
+  Write { by: :tutor, path: "/people/3/token", body: `{}` },
+  Write {
+    by: :tutor,
+    path: "/projects",
+    body: `{"name":"Ink","teams":[{"name":"Red","student_ids":[2,3,4,5,6,7]}]}`,
+  },
+  Write { by: :tutor, path: "/projects/1/move", body: `{"student_id":2,"team_id":2}` },
+  Write { by: :tutor, path: "/projects/1/dissolve", body: `{"team_id":1}` },
+  Write { by: :tutor, path: "/projects/1/combine", body: `{"team_id":1,"into_team_id":2}` },
+  Write {
+    by: :tutor,
+    path: "/projects/1/split",
+    body: `{"team_id":1,"student_ids":[2],"name":"Gold"}`,
+  },
+  Write { by: :tutor, method: "PUT", path: "/works/1/mark", body: `{"mark":70}` },
+  Write { by: :tutor, path: "/works/1/critiques", body: `{}` },
+  Write { by: :tutor, path: "/works/1/feedback", body: words },
+  Write { by: :tutor, path: "/teams/1/feedback", body: words },
+  Write { by: :tutor, path: "/students/2/feedback", body: words },
+  Write { by: :student, path: "/projects/1/works", body: `{"title":"Plums"}` },
+  Write {
+    by: :student,
+    method: "PUT",
+    path: "/works/2",
+    body: `{"version":1,"title":"Plums","body":""}`,
+  },
+  Write { by: :student, path: "/works/2/makers", body: `{"student_id":3}` },
+  Write { by: :student, path: "/works/2/submit", body: `{"version":1}` },
+  Write { by: :student, path: "/critiques/1/feedback", body: words },
+]
+
+fn Write.send(self, client: TestClient) -> Reply { client.call(@method, @path, @body) }
+
+// Work 1 is a sketch that Ann is to critique, and work 2 is her draft.
+fn with_each_write(scene: fn(Write, User)) {
+  write = writes[each(0..writes.size)]
+  with_class(class => {
+    _ = (assign_to(ann, class.sketch([cy])), class.draft([ann]))
+    scene(write, if write.by == :tutor { enroll("tess", "tutor") } else { class.students[0] })
+  })
+}
+
+test "no write is saved once its token has been replaced, even if it was begun before" {
+  with_each_write((write, user) => {
+    (reply, rows) = tasks.all(
+      () => write.send(user.client.with_slow_body(2s)),
+      () => {
+        wait(1s)
+        expect tutor().post("/people/{user.id}/token", "").status() == 201
+        test_db.read_rows()
+      },
+    )
+
+    expect reply.status() == 401
+    expect test_db.read_rows() == rows
+  })
+}
+
+test "a write is saved if it's only someone else's token that has been replaced" {
+  with_each_write((write, user) => {
+    (reply, _) = tasks.all(
+      () => write.send(user.client.with_slow_body(2s)),
+      () => {
+        wait(1s)
+        expect tutor().post("/people/{cy}/token", "").status() == 201
+      },
+    )
+
+    expect reply.status() is 200..=204
+  })
+}
