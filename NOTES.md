@@ -19,8 +19,11 @@
 5. A draft is always with a team that holds the most of its contributors.
 6. My portfolio has all of my work and the feedback that was meant for me, whichever teams I've been
    on. No other student can read it.
+7. Once my token has been replaced, nothing more is saved with the old one.
 
 ## Other rules
+- A write whose token is replaced while it's on its way is refused. A read that had already begun
+  can still be answered, for about 5 s.
 - A new project's teams must have every student exactly once. A student who joins the class later is
   put on the smallest team of each project, or the oldest of those.
 - A team ends when nobody is left on it. Its name can't be used again in that project.

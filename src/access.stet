@@ -35,14 +35,15 @@ pub Member is verbs.Caller<Bearer> {
   }
 }
 
-// A route that writes takes a Tutor or a Student, and either has waited for its turn.
+// A route that writes takes a Tutor or a Student, and either has waited for its turn with a
+// token that's still good.
 pub check Tutor { pub readonly id: PersonId }
 pub check Student { pub readonly id: PersonId }
 
 pub Tutor is verbs.Caller<Bearer> {
   checks = ["tutor"]
   fn admit(take by: Staff<Bearer>, _given: (), edit tx: Tx) -> Tutor {
-    take_turn(edit tx)
+    take_turn(edit tx, by.id)
     Tutor { id: by.id.person_id }
   }
 }
@@ -51,7 +52,7 @@ pub Student is verbs.Caller<Bearer> {
   checks = ["student"]
   fn admit(take by: SignedIn<Bearer>, _given: (), edit tx: Tx) -> Student {
     if by.role != Int(Role.student) { fail error.forbidden("only a student can do that") }
-    take_turn(edit tx)
+    take_turn(edit tx, by.id)
     Student { id: by.id.person_id }
   }
 }
@@ -71,14 +72,15 @@ Class is auth.TenantKind { name = "class" }
 // The class's writes run one at a time, across all copies of the server, so what a handler has read
 // is still true when it commits. A regrouping reads most of a project, so serializable transactions
 // would keep conflicting in a busy class, and some would give up.
-fn take_turn(edit tx: Tx) {
+fn take_turn(edit tx: Tx, bearer: Bearer) {
   claim if succeeds { Tx.lock returned _ }
 
   // Replacing a token takes a turn too, so one that's good now is good until the commit.
   claim before check_token { Tx.lock returned _ }
-  claim if succeeds { check_token returned _ }
+  claim if succeeds { check_token(_, bearer) returned _ }
 
   tx.lock(owned.any_tenant<Class>("the class"))
+  check_token(edit tx, bearer)
 }
 
 // Fails if the token has been replaced since the request signed in with it.
