@@ -30,6 +30,15 @@ test "whoever edits a draft becomes one of its makers" {
   })
 }
 
+test "saving a draft unchanged doesn't make a teammate one of its makers" {
+  with_class(class => {
+    id = class.draft([ann])
+    saved = class.by(bo).put("/works/{id}", `{"version":1,"title":"Pears","body":""}`)
+    expect makers(id) == [ann]
+    expect saved.int_at("version") == 1 and class.submit(ann, id).status() == 204
+  })
+}
+
 test "a maker can credit a teammate, and nobody else" {
   with_class(class => {
     id = class.draft([ann])
