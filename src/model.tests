@@ -9,6 +9,7 @@ pub data Work is Json {
   team_id: Int,
   maker_ids: List<Int>,
   title: Text = "Pears",
+  body: Text = "",
   version: Int = 1,
   submitted_at: Text? = none,
   mark: Int? = none,

@@ -47,6 +47,14 @@ fn check_rules(before: Project, after: Project, class: Class) {
   }
 }
 
+// Unless a maker credits them, nobody gains credit for a work that's just as it was.
+fn check_credit_is_earned(before: Project, after: Project) {
+  for work in before.works {
+    now = after.work(work.id)
+    if (now.title, now.body) == (work.title, work.body) { expect now.maker_ids == work.maker_ids }
+  }
+}
+
 // These hold as well, of a project that has just been regrouped.
 fn check_regrouping(before: Project, after: Project) {
   for work in before.works {
@@ -190,14 +198,16 @@ fn Term.draft(edit self, edit project: Project) {
   project.works.push(Work { id, team_id: team.id, maker_ids: makers.sorted() })
 }
 
-fn Term.revise(edit self, edit project: Project, title: Str) {
+// It changes the title, the body, both or neither.
+fn Term.revise(edit self, edit project: Project, words: Text) {
   work = @pick_work(project)
   student = @pick_student(project, work)
-  body = json.object().put("version", work.version).put("title", title).put("body", "").finish()
+  (title, body) = (@pick([work.title, words]), @pick([work.body, words]))
+  edited = json.object().put("version", work.version).put("title", title).put("body", body).finish()
   refusal = project.refusal_to_change(student, work)
-  expect @class.by(student).put("/works/{work.id}", body).status() == (refusal else 200)
-  if refusal is not none { return }
-  project.work(work.id) = Work { ..work, title, version: work.version + 1 }
+  expect @class.by(student).put("/works/{work.id}", edited).status() == (refusal else 200)
+  if refusal is not none or (title, body) == (work.title, work.body) { return }
+  project.work(work.id) = Work { ..work, title, body, version: work.version + 1 }
   project.work(work.id).credit(student)
 }
 
@@ -299,6 +309,7 @@ fn Term.play(edit self, step: Step, label: Str) {
   for at, was in before {
     seen = look(was.id)
     check_rules(was, seen, @class)
+    if step is not :credit { check_credit_is_earned(was, seen) }
     expect seen == @projects[at]
   }
 
