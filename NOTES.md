@@ -31,6 +31,7 @@
   to the smallest team, or the oldest of those.
 - A draft's contributors are whoever started it, edited it, or was credited by a contributor on the
   same team. Credit is never taken away. Only the team that holds a draft can change it.
+- Saving a draft with the same title and body isn't an edit. It earns no credit, and keeps the version.
 - If teams tie for a draft, it stays with its team if that's one of them. Otherwise it follows the
   most contributors from that team, and then goes to the oldest team.
 - Any contributor on the team that holds a draft can submit it. It then keeps that team's name, and

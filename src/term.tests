@@ -445,7 +445,7 @@ fn Term.events(self, before: Project, after: Project, edit passed: Set<Int>) -> 
 // If a change to the steps keeps these from reaching an event, choose other seeds.
 test "the rules hold through a long term, which has every rare event" {
   set_time_limit(5m)
-  seed = each(1, 5, 12)
+  seed = each(0, 2, 6)
   with_class(class => {
     reach_midterm(class)
     add_second_project(class)

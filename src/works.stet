@@ -106,7 +106,14 @@ fn start_draft(student: Student, edit tx: Tx, id: ProjectId, new: NewDraft) -> C
 data Edit is Json { version: Int, title: Name, body: Body }
 
 fn edit_draft(student: Student, edit tx: Tx, id: WorkId, edited: Edit) -> Saved {
-  check_version(find_team_draft(student, edit tx, id), edited.version)
+  draft = find_team_draft(student, edit tx, id)
+  check_version(draft, edited.version)
+
+  // Credit is for good, so it takes more than saving the draft as it was.
+  if edited.title == draft.title and edited.body == draft.body {
+    return Saved { id, version: draft.version }
+  }
+
   credit(student, edit tx, id, student.id)
   row.required(tx.execute_one<Saved>("""
     update {access.team_drafts(student)}
