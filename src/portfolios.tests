@@ -1,7 +1,9 @@
-import server/scenarios
+import json
+import tasks
+import server/scenarios { wait }
 import ./studio {
-  ann, assign_to, blue, bo, cy, dissolve_team, ed, green, mark, move_student, red, say,
-  start_project, tutor, with_class,
+  ann, assign_to, behind_a_queue, blue, bo, cy, dissolve_team, ed, green, mark, move_student, red,
+  say, start_project, tutor, with_class,
 }
 
 with scenarios
@@ -38,6 +40,25 @@ test "a portfolio lists a student's teams in order, in every project" {
       expect seen.int_at("teams.{at}.team_id") == team
       expect (seen.json_at("teams.{at}.left_at") == "null") == (at >= 3)
     }
+  })
+}
+
+test "a team's feedback isn't dated after the student had left the team" {
+  with_class(class => {
+    behind_a_queue(() => {
+      _ = tasks.all(
+        () => say(tutor(), "/teams/{red}", "Share the easel"),
+        () => {
+          wait(1s)
+          move_student(ann, blue)
+        },
+      )
+    })
+
+    seen = class.by(ann).get("/students/{ann}/portfolio")
+    expect seen.int_at("feedback.items.0.team_id") == red
+    given_at = json.decode<Moment>(seen.json_at("feedback.items.0.given_at"))
+    expect given_at <= json.decode<Moment>(seen.json_at("teams.0.left_at"))
   })
 }
 

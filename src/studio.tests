@@ -1,8 +1,9 @@
 // Helpers for the scenes, which run the real server beside an empty database, on a simulated
 // network and clock.
 import json { Json }
+import tasks
 import server/db { Schema }
-import server/scenarios { Reply, TestClient, as_user }
+import server/scenarios { Reply, TestClient, as_user, set_peer, wait }
 import server/test_db
 import ./database
 import ./main
@@ -141,4 +142,17 @@ data Heard is Json { text: Text }
 pub fn Class.heard(self, student: Int) -> List<Text> {
   items = @by(student).get("/students/{student}/feedback").json_at("items")
   json.decode<List<Heard>>(items).map(feedback => feedback.text)
+}
+
+// Calls `send` while a slow database has several seconds of feedback for Flo waiting for its turn.
+pub fn behind_a_queue(send: concurrent fn()) {
+  set_peer("sql", :down)  // Only new connections are slow.
+  set_peer("sql", :slow(100ms))
+  _ = tasks.all(
+    () => tasks.map_index(12, _ => say(tutor(), "/students/{flo}", "Queued").status()),
+    () => {
+      wait(2s)
+      send()
+    },
+  )
 }
