@@ -1,9 +1,11 @@
 // Much can happen between a write's arrival and its turn. These scenes hold up each kind of write.
+import json
 import tasks
-import server/scenarios { Reply, TestClient, wait }
+import time
+import server/scenarios { Reply, StoredRow, TestClient, wait }
 import server/test_db
 import ./access { Role }
-import ./studio { User, ann, assign_to, cy, enroll, tutor, with_class }
+import ./studio { User, ann, assign_to, behind_a_queue, cy, enroll, tutor, with_class }
 
 with scenarios
 
@@ -84,5 +86,27 @@ test "a write is saved if it's only someone else's token that has been replaced"
     )
 
     expect reply.status() is 200..=204
+  })
+}
+
+// It finds them in any column of any table.
+fn times_in(rows: [StoredRow]) -> List<Moment> {
+  rows.flat_map(row => {
+    json.parse(row.value)
+      .root()
+      .entries()
+      .filter_map(column => time.parse(try column.value.as_text()))
+  })
+}
+
+test "no write is dated before one that had its turn earlier" {
+  with_each_write((write, user) => {
+    before = test_db.read_rows()
+    behind_a_queue(() => expect write.send(user.client).status() is 200..=204)
+    changed = test_db.read_rows().filter(row => not before.has(row))
+    queued = times_in(changed.filter(row => row.value.contains("Queued"))).max()
+      else panic("the queued feedback has times")
+    own = times_in(changed.filter(row => not row.value.contains("Queued")))
+    expect own.filter(at => at < queued) == []
   })
 }
