@@ -45,3 +45,4 @@
   joins a team or a draft later doesn't get what came before. It names its writer, and is final.
 - Feedback is listed in the order that it was given. Its ids are random, so they don't show how much
   other students have had.
+- A submission, a move or feedback is dated from when it's saved, and not from when it was sent.

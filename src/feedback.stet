@@ -86,7 +86,7 @@ fn give(
   take recipient_ids: List<PersonId>,
 ) -> Created<Given> {
   // Gaps in a sequence would tell a student how much feedback others had. So the id is random, and
-  // the time gives the order. It isn't `now()`, which is from before this write's turn came.
+  // the time gives the order.
   id = FeedbackId(clock.random_id(id_limit))
   tx.execute("""
     insert into {access.feedback_by(writer)}

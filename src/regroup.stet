@@ -85,8 +85,8 @@ fn move_students(
       where project_id = {id} and student_id = {student_id}
       """)
     tx.execute("""
-      insert into {access.departures_for_tutor(tutor)} (student_id, team_id)
-      values ({student_id}, {from_team_id})
+      insert into {access.departures_for_tutor(tutor)} (student_id, team_id, left_at)
+      values ({student_id}, {from_team_id}, clock_timestamp())
       """)
     moved.push(MovedStudent { student_id, from_team_id, to_team_id })
   }

@@ -141,7 +141,9 @@ fn submit(student: Student, edit tx: Tx, id: WorkId, sent: Submit) {
   draft = find_team_draft(student, edit tx, id)
   check_is_maker(student, draft)
   check_version(draft, sent.version)
-  tx.must_change("update {access.team_drafts(student)} set submitted_at = now() where id = {id}")
+  tx.must_change(
+    "update {access.team_drafts(student)} set submitted_at = clock_timestamp() where id = {id}"
+  )
 }
 
 // Fails unless it's a draft that the student's team holds.
