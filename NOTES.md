@@ -5,10 +5,19 @@
   regrouping can't change those, so that alone would leave nothing to repair. Here a critique is
   assigned to one student, and is valid while that student is on a team with none of the work's
   authors. If nobody can take over an invalid one, it stays with its critic, who never made the work.
+- **What should become of a critique that nobody could take over?** Here only a regrouping's reply
+  reports it, and its critic can still write it, though they're now an author's teammate. A student
+  who joins late only takes it over at the next regrouping. It could be put on hold, or repaired as
+  they join.
 - **Does "most of their contributors" mean more than half?** Here it means more than, or as many as,
   any other team, so that a draft always has a team.
 - **Does one server hold several classes?** Here it holds one. Every tutor manages every project,
   and every student takes part in every project. Nobody can leave the class.
+- **Is every tutor fully trusted?** Here any tutor can add a tutor, or get a token for anyone, even the
+  admin, and act as them. So replacing a tutor's stolen token doesn't end any that were made with it.
+  Those two routes could be kept for the admin.
+- **Should a student's writes have a rate limit?** Here they have none. Each that has an
+  `Idempotency-Key` keeps about 400 bytes for a day, so a script could store tens of GB.
 - **Are a sketch's pictures kept here?** Not now. A work is a title and a text, which can hold links.
 
 ## Rules that must always hold
@@ -39,8 +48,7 @@
 - A work has one mark, from 0 to 100, which a tutor can correct. Only its authors and tutors see it.
 - Only submitted work is critiqued. When the service chooses a critic, it takes the eligible student
   with the fewest critiques in that project, written or not, and then the first to join the class.
-- Each regrouping tries again to repair its project's critiques that an earlier one couldn't. So a
-  student who joins the class late only takes one over at the next regrouping.
+- Each regrouping tries again to repair its project's critiques that an earlier one couldn't.
 - Feedback goes to a work's makers or a team's members as they are when it's written. So someone who
   joins a team or a draft later doesn't get what came before. It names its writer, and is final.
 - Feedback is listed in the order that it was given. Its ids are random, so they don't show how much

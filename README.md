@@ -45,7 +45,7 @@ Send a bearer token, and JSON. A `?` marks an optional field.
 |-|-|-|
 | `GET /me`, `GET /people` | Anyone in the class | The caller, and the class list |
 | `POST /people` | Tutor | `name`, `role` (`student` or `tutor`) |
-| `POST /people/:id/token` | Tutor | A new token, which ends their last one |
+| `POST /people/:id/token` | Tutor | A new token, which ends their last one. It doesn't end `ADMIN_TOKEN` |
 | `POST /projects` | Tutor | `name`, `teams: [{name, student_ids}]` |
 | `GET /projects`, `GET /projects/:id` | Anyone in the class | The projects, and one with its teams |
 | `POST /projects/:id/move` | Tutor | `student_id`, `team_id` |
@@ -69,8 +69,8 @@ Send a bearer token, and JSON. A `?` marks an optional field.
 - A regrouping replies with `moved_students`, `passed_drafts`, and `critiques`, which has those that
   were `reassigned` and the `unrepaired_ids` of any that nobody could take over.
 - A list has up to 100 `items`. If it has a `next`, pass that as `?after=` for more.
-- A refusal has an `error`, and a `code` if a rule refused it. A write that's sent again with the same
-  `Idempotency-Key` header gets the first reply, apart from one for a token.
+- A refusal has an `error`, and a `code` if a rule refused it. A write that's sent again within a day
+  with the same `Idempotency-Key` header gets the first reply, apart from one for a token.
 - The quotas are 500 students, 2,000 works in a project, of which a student can start 100, and 5
   critiques of a work. A name or a title has up to 100 characters, and any other text 4,000.
 - Writes run one at a time. At those quotas, a regrouping holds up the others for up to about 3 s.
@@ -89,14 +89,15 @@ NOTES.md has the rules, and what was decided where the spec is silent.
   leaves its team for one that has more.
 - A repair leaves valid and written critiques alone, and drops none. A new critic is never an author,
   an author's teammate, or that work's critic already. An invalid critique is only left if nobody can
-  take it over.
+  take it over at that regrouping.
 
 Those proofs stop at the SQL. Giving the functions the right rows, and a split a new team, and saving
 their answers, are only tested. That a draft has a contributor with a seat is checked on every call.
 
 **Proved of every route,** including any that's added: it only writes in a transaction that has taken
-the class's lock. That doesn't cover migrations, or the library's own writes. That the lock is taken
-before anything is read, and that it keeps writes apart, are only tested.
+a lock, and has then checked the caller's token again. That doesn't cover migrations, or the library's
+own writes. It's only tested that all writes take the same lock, that they take it before they read
+the class's data, and that the check refuses a token that has been replaced.
 
 **Checked by the database** at each commit:
 - Every student has exactly one team in each project.
@@ -105,13 +106,15 @@ before anything is read, and that it keeps writes apart, are only tested.
 - New feedback goes to exactly a work's makers, a team's members or one person. After that, neither
   it nor its recipients can be changed, added to or deleted.
 
-The build also fails if any module but the one for marking asks for write access to marks.
+The database doesn't stop a mark from being changed, or a valid critique from being reassigned. But
+the build fails if any module but the one for marking asks for write access to marks.
 
 **Only tested:**
 - How ties are broken, which team a late student or an unnamed member of a dissolved one goes to,
   which eligible critic is chosen, what a regrouping reports, and what a portfolio has. Generated
   terms of up to 200 steps, with two projects and late students, are compared with a plain model.
-- Who may see or do what, on every route.
+- Who may see or do what, on every route, and who is credited for a draft.
+- That the times in a portfolio are in the order in which things were saved.
 - That a student's replies don't depend on a classmate's marks or feedback. One scene is played with
   and without them, and the replies are compared byte for byte. That leaves out timing, and one thing
   that does depend on them: a written critique is never passed to another student. Works and
