@@ -59,7 +59,7 @@ Send a bearer token, and JSON. A `?` marks an optional field.
 | `GET /works/:id`, `GET /projects/:id/works` | Tutors, makers, critics and a draft's team | The works that the caller may see |
 | `PUT /works/:id/mark` | Tutor | `mark` |
 | `POST /works/:id/critiques` | Tutor | `critic_id?`. Without it, the service chooses |
-| `GET /projects/:id/critiques` | Anyone in the class | A student's own assignments, or all for a tutor |
+| `GET /projects/:id/critiques` | Anyone in the class | A student's own assignments, or all for a tutor, each with `is_written` and `is_on_hold` |
 | `POST /critiques/:id/feedback` | Its critic | Writes the critique: `text` |
 | `POST /works/:id/feedback`, `/teams/:id/feedback`, `/students/:id/feedback` | Tutor | `text` |
 | `GET /students/:id/portfolio` | That student, or a tutor | Their teams, and the first page of their works and feedback |

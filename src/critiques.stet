@@ -1,7 +1,7 @@
 // A tutor assigns a student to critique a submitted work.
 import error
 import json { Json }
-import sql { Row }
+import sql { Row, Rows }
 import server/db { Page, Tx }
 import server/http { Created }
 import server/row
@@ -26,15 +26,29 @@ data Assignment is Json, Row {
   work_id: WorkId,
   critic_id: PersonId,
   is_written: Bool,
+  is_on_hold: Bool,
+}
+
+// A critique is on hold while it's unwritten and its critic is an author's teammate. That follows
+// from the seats, so it isn't stored.
+fn as_assignments(rows: Rows<access.Critiques>) -> Rows<Assignment> {
+  """
+    select critique.id, critique.work_id, critique.critic_id, critique.is_written,
+      not critique.is_written and exists (
+        select 1 from {access.makers()}
+          join {access.seats()} author on author.student_id = maker.student_id
+          join {access.seats()} critic on critic.team_id = author.team_id
+        where maker.work_id = critique.work_id
+          and critic.project_id = critique.project_id and critic.student_id = critique.critic_id
+      ) as is_on_hold
+    from {rows}
+    """
 }
 
 fn list_critiques(member: Member, edit tx: Tx, id: ProjectId, paging: Paging) -> Page<Assignment> {
   _ = projects.find(edit tx, id)
-  tx.page<Assignment>(
-    access.visible_critiques(member).where("project_id = {id}"),
-    "id",
-    paging.page(),
-  )
+  rows = access.visible_critiques(member).where("project_id = {id}")
+  tx.page<Assignment>(as_assignments(rows), "id", paging.page())
 }
 
 // With no critic, the service chooses one.
@@ -61,9 +75,10 @@ fn assign(tutor: Tutor, edit tx: Tx, id: WorkId, new: NewAssignment) -> Created<
     )
   }
 
+  // No candidate is an author's teammate, so it isn't on hold.
   Created(row.required(tx.execute_one<Assignment>("""
     insert into {rows} (project_id, work_id, critic_id) values ({work.project_id}, {id}, {critic_id})
-    returning *
+    returning *, false as is_on_hold
     """)))
 }
 

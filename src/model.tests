@@ -15,7 +15,13 @@ pub data Work is Json {
   mark: Int? = none,
 }
 
-pub data Critique is Json { id: Int, work_id: Int, critic_id: Int, is_written: Bool = false }
+pub data Critique is Json {
+  id: Int,
+  work_id: Int,
+  critic_id: Int,
+  is_written: Bool = false,
+  is_on_hold: Bool = false,
+}
 
 // Each list is oldest first, and so in order of id.
 pub data Project { id: Int, teams: List<Team>, works: List<Work>, critiques: List<Critique> }
@@ -132,6 +138,9 @@ pub fn Project.settle(edit self, before: Project) {
       }
     }
   }
+
+  @critiques =
+    @critiques.map(critique => Critique { ..critique, is_on_hold: @is_invalid(critique) })
 }
 
 data MovedStudent { student_id: Int, from_team_id: Int, to_team_id: Int }

@@ -124,12 +124,20 @@ pub fn split_team(team: Int, students: List<Int>, name: Str, project: Int = 1) -
   tutor().post("/projects/{project}/split", body.finish())
 }
 
-data Assigned is Json { critic_id: Int }
+data Assigned is Json { id: Int, critic_id: Int, is_on_hold: Bool }
+
+fn critiques_seen_by(reader: TestClient) -> List<Assigned> {
+  json.decode<List<Assigned>>(reader.get("/projects/1/critiques").json_at("items"))
+}
 
 // The critic of each of project 1's critiques, oldest first.
 pub fn critic_ids() -> List<Int> {
-  items = tutor().get("/projects/1/critiques").json_at("items")
-  json.decode<List<Assigned>>(items).map(critique => critique.critic_id)
+  critiques_seen_by(tutor()).map(critique => critique.critic_id)
+}
+
+// Those of project 1's critiques that the reader's list shows on hold.
+pub fn held_ids(reader: TestClient = tutor()) -> List<Int> {
+  critiques_seen_by(reader).filter(critique => critique.is_on_hold).map(critique => critique.id)
 }
 
 // Gives feedback on whatever is at this path.

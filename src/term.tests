@@ -44,6 +44,7 @@ fn check_rules(before: Project, after: Project, class: Class) {
 
   for critique in after.critiques {
     expect not after.work(critique.work_id).maker_ids.has(critique.critic_id)
+    expect critique.is_on_hold == after.is_invalid(critique)
   }
 }
 
@@ -262,6 +263,7 @@ fn Term.write_critique(edit self, edit project: Project, text: Str) {
   reply = say(@class.by(critique.critic_id), "/critiques/{critique.id}", text)
   if not is_done(reply, 201, not critique.is_written) { return }
   critique.is_written = true
+  critique.is_on_hold = false
   note = Note {
     text,
     writer_id: critique.critic_id,
