@@ -60,7 +60,7 @@ Send a bearer token, and JSON. A `?` marks an optional field.
 | `PUT /works/:id/mark` | Tutor | `mark` |
 | `POST /works/:id/critiques` | Tutor | `critic_id?`. Without it, the service chooses |
 | `GET /projects/:id/critiques` | Anyone in the class | A student's own assignments, or all for a tutor, each with `is_written` and `is_on_hold` |
-| `POST /critiques/:id/feedback` | Its critic | Writes the critique: `text` |
+| `POST /critiques/:id/feedback` | Its critic | Writes the critique: `text`. If it's on hold, that's 409 `on_hold` |
 | `POST /works/:id/feedback`, `/teams/:id/feedback`, `/students/:id/feedback` | Tutor | `text` |
 | `GET /students/:id/portfolio` | That student, or a tutor | Their teams, and the first page of their works and feedback |
 | `GET /students/:id/works`, `/students/:id/feedback` | The same | More pages of those |

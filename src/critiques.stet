@@ -21,7 +21,7 @@ pub fn add_routes(edit router: http.Router<Bearer>) {
   router.change("POST /works/:id/critiques", assign)
 }
 
-data Assignment is Json, Row {
+pub data Assignment is Json, Row {
   id: CritiqueId,
   work_id: WorkId,
   critic_id: PersonId,
@@ -43,6 +43,10 @@ fn as_assignments(rows: Rows<access.Critiques>) -> Rows<Assignment> {
       ) as is_on_hold
     from {rows}
     """
+}
+
+pub fn find(member: Member, edit tx: Tx, id: CritiqueId) -> Assignment {
+  error.found(tx.find<Assignment>(as_assignments(access.visible_critiques(member)), id))
 }
 
 fn list_critiques(member: Member, edit tx: Tx, id: ProjectId, paging: Paging) -> Page<Assignment> {

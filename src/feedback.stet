@@ -9,6 +9,7 @@ import server/db { Tx }
 import server/http { Created }
 import server/verbs { Verbs }
 import ./access { Bearer, Student, Tutor, Writer }
+import ./critiques
 import ./ids { CritiqueId, FeedbackId, PersonId, TeamId, WorkId }
 import ./works
 
@@ -29,18 +30,19 @@ data Given is Json { id: FeedbackId, recipient_ids: List<PersonId> }
 // Feedback about none of these is for one student.
 data About { work_id: WorkId? = none, critique_id: CritiqueId? = none, team_id: TeamId? = none }
 
-data Assigned is Row { work_id: WorkId, is_written: Bool }
-
 fn write_critique(
   student: Student,
   edit tx: Tx,
   id: CritiqueId,
   new: NewFeedback,
 ) -> Created<Given> {
-  rows = access.own_critiques(student)
-  critique = error.found(tx.one<Assigned>("select * from {rows} where id = {id}"))
+  critique = critiques.find(student.as_member(), edit tx, id)
   if critique.is_written { fail error.conflict("it has been written", code: "written") }
-  tx.must_change("update {rows} set is_written = true where id = {id}")
+  if critique.is_on_hold {
+    fail error.conflict("it's on hold while you're on an author's team", code: "on_hold")
+  }
+
+  tx.must_change("update {access.own_critiques(student)} set is_written = true where id = {id}")
 
   work = works.find(student.as_member(), edit tx, critique.work_id)
   give(

@@ -40,6 +40,9 @@ fn check_rules(before: Project, after: Project, class: Class) {
     now = after.critiques[at]
     expect now.id == was.id and now.work_id == was.work_id
     if not after.is_invalid(was) { expect now.critic_id == was.critic_id }
+    if now.is_written and not was.is_written {
+      expect after.is_outsider(now.critic_id, now.work_id)
+    }
   }
 
   for critique in after.critiques {
@@ -261,9 +264,12 @@ fn Term.assign(edit self, edit project: Project) {
 fn Term.write_critique(edit self, edit project: Project, text: Str) {
   edit critique = project.critiques[@dice.below(project.critiques.size)]
   reply = say(@class.by(critique.critic_id), "/critiques/{critique.id}", text)
-  if not is_done(reply, 201, not critique.is_written) { return }
+  if not is_done(reply, 201, not critique.is_written and not critique.is_on_hold) {
+    expect reply.text_at("code") == if critique.is_written { "written" } else { "on_hold" }
+    return
+  }
+
   critique.is_written = true
-  critique.is_on_hold = false
   note = Note {
     text,
     writer_id: critique.critic_id,
