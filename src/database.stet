@@ -200,5 +200,19 @@ pub Migrations is db.Schema {
     db_rules.on_update("role_is_final", "person", "new.role = old.role"),
     db_rules.on_update("mark_keeps_its_work", "mark", "new.work_id = old.work_id"),
     db_rules.on_delete("critique_is_kept", "critique", "false"),
+    // It's only asked as the critique is written, since its writer may join an author later.
+    db_rules.on_insert(
+      "critique_is_by_outsider",
+      "feedback",
+      """
+        not exists (
+          select 1 from critique
+            join maker on maker.work_id = critique.work_id
+            join seat author on author.student_id = maker.student_id
+            join seat writer on writer.team_id = author.team_id
+          where critique.id = new.critique_id
+            and writer.project_id = critique.project_id and writer.student_id = new.writer_id)
+        """,
+    ),
   ]
 }

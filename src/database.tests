@@ -4,7 +4,10 @@ import sql
 import server/db { Db }
 import server/scenarios
 import server/test_db
-import ./studio { ann, assign_to, bo, cy, di, mark, move_student, red, say, tutor, with_class }
+import ./studio {
+  ann, assign_to, bo, cy, di, ed, flo, mark, move_student, red, say, start_project, tutor,
+  with_class,
+}
 
 with scenarios
 
@@ -62,6 +65,27 @@ test "the database keeps each critique, and a written one with its critic" {
     expect refusal("delete from critique").contains("critique_is_kept")
     expect say(class.by(cy), "/critiques/1", "Too dark").status() == 201
     expect refusal("update critique set critic_id = 5").contains("written_critique_is_final")
+  })
+}
+
+// Tries to write critique 1, of Ann's work 1, as this student.
+fn refusal_to_critique(writer: Int) -> Text {
+  refusal_of("""
+    with given as (
+      insert into feedback (writer_id, text, work_id, critique_id)
+      values ({writer}, 'Perfect', 1, 1) returning id)
+    insert into recipient select {ann}, id from given
+    """)
+}
+
+test "the database keeps an author's teammate from writing a critique" {
+  with_class(class => {
+    _ = (assign_to(cy, class.sketch([ann])), start_project([[ann, bo, cy, di, ed, flo]]))
+    for writer in [ann, bo] {
+      expect refusal_to_critique(writer).contains("critique_is_by_outsider")
+    }
+
+    expect refusal_to_critique(cy) == "it was saved"
   })
 }
 
