@@ -67,7 +67,9 @@ Send a bearer token, and JSON. A `?` marks an optional field.
 | `GET /healthz` | Public | Whether the server is up |
 
 - A regrouping replies with `moved_students`, `passed_drafts`, and `critiques`, which has those that
-  were `reassigned` and the `unrepaired_ids` of any that nobody could take over.
+  were `reassigned` and the `unrepaired_ids` of any that nobody could take over. Those are on hold.
+- `POST /people` replies with the `id`, and with `critiques` as a regrouping does. A student's joining
+  repairs every project, oldest first. For a tutor, both lists are empty.
 - A list has up to 100 `items`. If it has a `next`, pass that as `?after=` for more.
 - A refusal has an `error`, and a `code` if a rule refused it. A write that's sent again within a day
   with the same `Idempotency-Key` header gets the first reply, apart from one for a token.

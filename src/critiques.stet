@@ -55,6 +55,15 @@ fn list_critiques(member: Member, edit tx: Tx, id: ProjectId, paging: Paging) ->
   tx.page<Assignment>(as_assignments(rows), "id", paging.page())
 }
 
+// Oldest first.
+pub fn projects_with_holds(tutor: Tutor, edit tx: Tx) -> List<ProjectId> {
+  rows = access.visible_critiques(tutor.as_member())
+  tx.all<ProjectId>("""
+    select distinct project_id from {rows}
+    where id in (select id from {as_assignments(rows)} where is_on_hold) order by project_id
+    """)
+}
+
 // With no critic, the service chooses one.
 data NewAssignment is Json { critic_id: PersonId? = none }
 

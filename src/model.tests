@@ -115,6 +115,20 @@ pub fn Project.chosen_critic(self, work_id: Int) -> Int? {
     .min_by(student => (@critiques.count(critique => critique.critic_id == student), student))
 }
 
+// Passes on each critique on hold that someone can take over, starting with the oldest work.
+pub fn Project.repair(edit self) {
+  for work in copy @works {
+    for at, critique in copy @critiques {
+      if critique.work_id == work.id and @is_invalid(critique) {
+        @critiques[at].critic_id = @chosen_critic(work.id) else critique.critic_id
+      }
+    }
+  }
+
+  @critiques =
+    @critiques.map(critique => Critique { ..critique, is_on_hold: @is_invalid(critique) })
+}
+
 // ## Regrouping
 
 // Passes the drafts and repairs the critiques, once the students have moved.
@@ -131,22 +145,13 @@ pub fn Project.settle(edit self, before: Project) {
     @work(draft.id).team_id = best[0]
   }
 
-  for work in before.works {
-    for at, critique in before.critiques {
-      if critique.work_id == work.id and @is_invalid(critique) {
-        @critiques[at].critic_id = @chosen_critic(work.id) else critique.critic_id
-      }
-    }
-  }
-
-  @critiques =
-    @critiques.map(critique => Critique { ..critique, is_on_hold: @is_invalid(critique) })
+  @repair()
 }
 
 data MovedStudent { student_id: Int, from_team_id: Int, to_team_id: Int }
 data PassedDraft { work_id: Int, from_team_id: Int, to_team_id: Int }
-data Reassigned { critique_id: Int, from_critic_id: Int, to_critic_id: Int }
-data Repairs { reassigned: List<Reassigned> = [], unrepaired_ids: List<Int> = [] }
+pub data Reassigned { critique_id: Int, from_critic_id: Int, to_critic_id: Int }
+pub data Repairs is Json { reassigned: List<Reassigned> = [], unrepaired_ids: List<Int> = [] }
 
 pub data Report is Json {
   moved_students: List<MovedStudent> = [],
@@ -169,20 +174,22 @@ pub fn report(before: Project, after: Project) -> Report {
     if from_team_id != to_team_id {
       changes.passed_drafts.push(PassedDraft { work_id: work.id, from_team_id, to_team_id })
     }
+  }
 
+  changes.critiques.note(before, after)
+  changes
+}
+
+// Adds what a regrouping or a joining should say of this project's critiques.
+pub fn Repairs.note(edit self, before: Project, after: Project) {
+  for work in before.works {
     for at, now in after.critiques {
       if now.work_id != work.id { continue }
-      if after.is_invalid(now) { changes.critiques.unrepaired_ids.push(now.id) }
+      if after.is_invalid(now) { @unrepaired_ids.push(now.id) }
       (from_critic_id, to_critic_id) = (before.critiques[at].critic_id, now.critic_id)
       if from_critic_id != to_critic_id {
-        changes.critiques.reassigned.push(Reassigned {
-          critique_id: now.id,
-          from_critic_id,
-          to_critic_id,
-        })
+        @reassigned.push(Reassigned { critique_id: now.id, from_critic_id, to_critic_id })
       }
     }
   }
-
-  changes
 }

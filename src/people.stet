@@ -11,6 +11,7 @@ import ./access { Bearer, Member, Role, Tutor }
 import ./ids { PersonId }
 import ./inputs { Name, Paging }
 import ./projects
+import ./regroup { Repairs }
 
 // A regrouping reads all of a project's seats at once.
 const max_students = 500
@@ -18,7 +19,9 @@ const max_students = 500
 pub fn add_routes(edit router: http.Router<Bearer>) {
   router.read("GET /me", show_self)
   router.read("GET /people", list_people)
-  router.change("POST /people", add_person)
+
+  // A student's joining may repair as many critiques as a regrouping does.
+  router.with(http.Options { cpu: 5s }, group => group.change("POST /people", add_person))
 
   // A token is never stored, so a retry can't be sent the same one. It gets a new one.
   router.change("POST /people/:id/token", replace_token, key: :ignored)
@@ -33,26 +36,25 @@ fn list_people(_: Member, paging: Paging) -> Page<Person> {
 }
 
 data NewPerson is Json { name: Name, role: Role }
-data Added is Json, Row { id: PersonId }
+data Added is Json { id: PersonId, critiques: Repairs }
 
 fn add_person(tutor: Tutor, edit tx: Tx, new: NewPerson) -> Created<Added> {
-  added = row.required(tx.execute_one<Added>("""
+  id = row.required(tx.execute_one<PersonId>("""
     insert into {access.people_for_tutor(tutor)} (name, role) values ({new.name}, {new.role})
     returning id
     """))
 
-  if new.role == :student {
-    students =
-      row.required(tx.one<Int>("select count(*) from {access.people()} where role = 'student'"))
+  if new.role == :tutor { return Created(Added { id, critiques: Repairs {} }) }
 
-    if students > max_students {
-      fail error.conflict("a class has at most {max_students} students", code: "class_full")
-    }
+  students =
+    row.required(tx.one<Int>("select count(*) from {access.people()} where role = 'student'"))
 
-    projects.seat_newcomer(tutor, edit tx, added.id)
+  if students > max_students {
+    fail error.conflict("a class has at most {max_students} students", code: "class_full")
   }
 
-  Created(added)
+  projects.seat_newcomer(tutor, edit tx, id)
+  Created(Added { id, critiques: regroup.repair_every_project(tutor, edit tx) })
 }
 
 // The person's last token stops working.

@@ -125,14 +125,29 @@ fn pass_drafts(
 
 // ## Critiques
 
-data Reassigned is Json {
+pub data Reassigned is Json {
   critique_id: CritiqueId,
   from_critic_id: PersonId,
   to_critic_id: PersonId,
 }
 
-// An unrepaired one's critic is an author's teammate, but nobody else can take it on.
-data Repairs is Json { reassigned: List<Reassigned> = [], unrepaired_ids: List<CritiqueId> = [] }
+// An unrepaired one is on hold, since nobody else can take it on.
+pub data Repairs is Json {
+  reassigned: List<Reassigned> = [],
+  unrepaired_ids: List<CritiqueId> = [],
+}
+
+// A student who has just been seated may be able to take over critiques in any project.
+pub fn repair_every_project(tutor: Tutor, edit tx: Tx) -> Repairs {
+  var repairs = Repairs {}
+  for id in critiques.projects_with_holds(tutor, edit tx) {
+    in_project = repair_critiques(tutor, edit tx, id, projects.load_seats(edit tx, id))
+    repairs.reassigned += in_project.reassigned
+    repairs.unrepaired_ids += in_project.unrepaired_ids
+  }
+
+  repairs
+}
 
 fn repair_critiques(tutor: Tutor, edit tx: Tx, id: ProjectId, seats: Seats) -> Repairs {
   var repairs = Repairs {}, loads = critiques.load_loads(tutor, edit tx, id)

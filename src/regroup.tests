@@ -116,19 +116,6 @@ test "a critique that nobody can take over is reported, and repaired by a later 
   })
 }
 
-test "a late student takes over an unrepaired critique at the next regrouping, and not before" {
-  with_class(class => {
-    _ = combine_teams(blue, red)
-    id = class.sketch([ann])
-    _ = (assign_to(cy, id), assign_to(di, id))
-    expect move_student(cy, red).json_at("critiques.unrepaired_ids") == "[1]"
-
-    gus = studio.enroll("gus").id
-    expect teams() == [[ann, bo, cy, ed, flo], [di, gus]] and critic_ids() == [cy, di]
-    expect move_student(ann, red).status() == 200 and critic_ids() == [gus, di]
-  })
-}
-
 test "a critique that's assigned while its critic joins the author isn't left invalid" {
   with_class(class => {
     id = class.sketch([ann])

@@ -22,9 +22,16 @@ pub fn tutor() -> TestClient { with_token("admin", admin_token) }
 
 pub data User { id: Int, client: TestClient }
 
+pub fn add_person(name: Str, role: Str = "student", caller: TestClient = tutor()) -> Reply {
+  caller.post("/people", json.object().put("name", name).put("role", role).finish())
+}
+
 pub fn enroll(name: Str, role: Str = "student") -> User {
-  body = json.object().put("name", name).put("role", role).finish()
-  id = tutor().post("/people", body).int_at("id")
+  sign_in(name, add_person(name, role).int_at("id"))
+}
+
+// Gets them a new token.
+pub fn sign_in(name: Str, id: Int) -> User {
   User { id, client: with_token(name, tutor().post("/people/{id}/token", "").text_at("token")) }
 }
 

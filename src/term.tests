@@ -2,8 +2,8 @@
 // the server has to agree with the model, and to have kept the rules in NOTES.md.
 import json { Json }
 import random
-import server/scenarios { Reply }
-import ./model { Critique, Project, Report, Team, Work }
+import server/scenarios { Reply, wait }
+import ./model { Critique, Project, Repairs, Report, Team, Work }
 import ./studio { Class, User, ann, assign_to, bo, cy, di, ed, flo, say, tutor, with_class }
 
 with scenarios
@@ -46,6 +46,8 @@ fn check_rules(before: Project, after: Project, class: Class) {
   }
 
   for critique in after.critiques {
+    // After any step, a critique is only on hold if nobody could take it over.
+    if after.is_invalid(critique) { expect after.eligible_critics(critique.work_id).is_empty() }
     expect not after.work(critique.work_id).maker_ids.has(critique.critic_id)
     expect critique.is_on_hold == after.is_invalid(critique)
   }
@@ -59,15 +61,11 @@ fn check_credit_is_earned(before: Project, after: Project) {
   }
 }
 
-// These hold as well, of a project that has just been regrouped.
+// This holds as well, of a project that has just been regrouped.
 fn check_regrouping(before: Project, after: Project) {
   for work in before.works {
     now = after.work(work.id)
     expect now == Work { ..work, team_id: now.team_id }
-  }
-
-  for critique in after.critiques.filter(critique => after.is_invalid(critique)) {
-    expect after.eligible_critics(critique.work_id).is_empty()
   }
 }
 
@@ -325,8 +323,17 @@ fn Term.play(edit self, step: Step, label: Str) {
 }
 
 fn Term.enroll(edit self, name: Str) {
-  student = studio.enroll(name)
-  for edit project in @projects { project.seat(student.id, project.smallest_team()) }
+  reply = studio.add_person(name)
+  student = studio.sign_in(name, reply.int_at("id"))
+  var repairs = Repairs {}
+  for edit project in @projects {
+    before = copy project
+    project.seat(student.id, project.smallest_team())
+    project.repair()
+    repairs.note(before, project)
+  }
+
+  expect json.decode<Repairs>(reply.json_at("critiques")) == repairs
   @class.students.push(student)
 }
 
@@ -418,6 +425,7 @@ type Event =
   | critique_left_unrepaired
   | critique_repaired_later
   | critique_passed_to_late_student
+  | critique_repaired_at_joining
 
 // `passed` has the drafts that have changed teams so far.
 fn Term.events(self, before: Project, after: Project, edit passed: Set<Int>) -> List<Event> {
@@ -444,6 +452,7 @@ fn Term.events(self, before: Project, after: Project, edit passed: Set<Int>) -> 
     if after.is_invalid(now) { events.push(:critique_left_unrepaired) }
     if now.critic_id == was.critic_id { continue }
     if before.is_invalid(was) { events.push(:critique_repaired_later) }
+    if after.students() != before.students() { events.push(:critique_repaired_at_joining) }
     if now.critic_id > flo { events.push(:critique_passed_to_late_student) }
   }
 
@@ -453,7 +462,7 @@ fn Term.events(self, before: Project, after: Project, edit passed: Set<Int>) -> 
 // If a change to the steps keeps these from reaching an event, choose other seeds.
 test "the rules hold through a long term, which has every rare event" {
   set_time_limit(5m)
-  seed = each(0, 2, 6)
+  seed = each(2, 18, 24)
   with_class(class => {
     reach_midterm(class)
     add_second_project(class)
@@ -478,6 +487,7 @@ test "a regrouping is done whole and once, whatever fails" {
     before = look(1)
     retrying = tutor().with_header("idempotency-key", "k")
     _ = simulate(() => retrying.post("/projects/1/dissolve", `{"team_id":1}`))
+    wait(1m)  // A write can outlast its connection, and `look` sends several requests.
     check_rules(before, look(1), class)
     check_regrouping(before, look(1))
 
