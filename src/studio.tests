@@ -1,6 +1,7 @@
 // Helpers for the scenes, which run the real server beside an empty database, on a simulated
 // network and clock.
 import json { Json }
+import sql
 import tasks
 import server/db { Schema }
 import server/scenarios { Reply, TestClient, as_user, set_peer, wait }
@@ -12,6 +13,12 @@ const admin_token: Str = "the-admin-token-for-tests"
 
 pub fn with_server(scene: fn()) {
   test_db.run(main.main, database.Migrations.steps, settings: ["ADMIN_TOKEN={admin_token}"], scene)
+}
+
+// The database has had only the first few migrations, and has these rows. The server runs the rest.
+pub fn with_old_database(migrations: Int, rows: Sql, scene: fn()) {
+  steps = database.Migrations.steps[..migrations]
+  test_db.run(main.main, steps, settings: ["ADMIN_TOKEN={admin_token}"], inserts: [rows], scene)
 }
 
 pub fn with_token(name: Str, token: Str) -> TestClient {
