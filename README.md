@@ -15,7 +15,8 @@ database at http://127.0.0.1:8080:
     kit/bin/with-database tmp/main
 
 In production, set `DATABASE_URL`, and `HOST`, `PORT` and `HOSTS` as needed. Several copies can share
-a database. `ADMIN_TOKEN` signs in the first tutor. With that set in another shell, on a new database:
+a database. `ADMIN_TOKEN` signs in the admin, who is person 1 and the first tutor. With that set in
+another shell, on a new database:
 
     call() { curl -s "127.0.0.1:8080$2" -H "Authorization: Bearer $1" ${3:+--json "$3"}; echo; }
     tutor() { call "$ADMIN_TOKEN" "$@"; }
@@ -44,8 +45,8 @@ Send a bearer token, and JSON. A `?` marks an optional field.
 | Route | Who | Body, or what it shows |
 |-|-|-|
 | `GET /me`, `GET /people` | Anyone in the class | The caller, and the class list |
-| `POST /people` | Tutor | `name`, `role` (`student` or `tutor`) |
-| `POST /people/:id/token` | Tutor | A new token, which ends their last one. It doesn't end `ADMIN_TOKEN` |
+| `POST /people` | Tutor. Only the admin adds a tutor | `name`, `role` (`student` or `tutor`) |
+| `POST /people/:id/token` | Tutor. Only the admin gets another tutor's | A new token, which ends their last one. It doesn't end `ADMIN_TOKEN` |
 | `POST /projects` | Tutor | `name`, `teams: [{name, student_ids}]` |
 | `GET /projects`, `GET /projects/:id` | Anyone in the class | The projects, and one with its teams |
 | `POST /projects/:id/move` | Tutor | `student_id`, `team_id` |
@@ -70,6 +71,7 @@ Send a bearer token, and JSON. A `?` marks an optional field.
   were `reassigned` and the `unrepaired_ids` of any that nobody could take over. Those are on hold.
 - `POST /people` replies with the `id`, and with `critiques` as a regrouping does. A student's joining
   repairs every project, oldest first. For a tutor, both lists are empty.
+- A tutor who tries what only the admin may gets 403 `admin_only`.
 - A list has up to 100 `items`. If it has a `next`, pass that as `?after=` for more.
 - A refusal has an `error`, and a `code` if a rule refused it. A write that's sent again within a day
   with the same `Idempotency-Key` header gets the first reply, apart from one for a token.

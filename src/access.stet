@@ -149,7 +149,29 @@ People is tables.Shared {
 }
 
 pub fn people() -> Rows<People> { People.rows().read_only() }
-pub fn people_for_tutor(_: Tutor) -> Writable<People, Everyone> { People.rows() }
+
+// The rows that a tutor may add with this role.
+pub fn people_to_add(tutor: Tutor, role: Role) -> Writable<People, Everyone> {
+  claim succeeds == (role == :student or tutor.id == PersonId(1))
+
+  if role == :tutor { check_is_admin(tutor) }
+  People.rows().restrict_to("role = {role}")
+}
+
+// The row of a person whose token this tutor may replace, if they have this role.
+pub fn token_holder(tutor: Tutor, id: PersonId, role: Role) -> Writable<People, Everyone> {
+  claim succeeds == (role == :student or id == tutor.id or tutor.id == PersonId(1))
+
+  if role == :tutor and id != tutor.id { check_is_admin(tutor) }
+  People.rows().restrict_to("id = {id} and role = {role}")
+}
+
+// The admin may have signed in by either kind of token.
+fn check_is_admin(tutor: Tutor) {
+  if tutor.id != admin.person_id {
+    fail error.forbidden("only the admin can do that", code: "admin_only")
+  }
+}
 
 // ## Projects and teams
 // The whole class may see these, and only tutors may change them.

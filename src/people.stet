@@ -1,4 +1,4 @@
-// The class list. Tutors add people to it, and hand out their tokens.
+// The class list. Tutors add students and hand out their tokens, and the admin does so for tutors.
 import error
 import json { Json }
 import sql { Row }
@@ -40,8 +40,8 @@ data Added is Json { id: PersonId, critiques: Repairs }
 
 fn add_person(tutor: Tutor, edit tx: Tx, new: NewPerson) -> Created<Added> {
   id = row.required(tx.execute_one<PersonId>("""
-    insert into {access.people_for_tutor(tutor)} (name, role) values ({new.name}, {new.role})
-    returning id
+    insert into {access.people_to_add(tutor, new.role)} (name, role)
+    values ({new.name}, {new.role}) returning id
     """))
 
   if new.role == :tutor { return Created(Added { id, critiques: Repairs {} }) }
@@ -59,9 +59,9 @@ fn add_person(tutor: Tutor, edit tx: Tx, new: NewPerson) -> Created<Added> {
 
 // The person's last token stops working.
 fn replace_token(tutor: Tutor, edit tx: Tx, id: PersonId) -> http.Response {
+  person = error.found(tx.find<Person>(access.people(), id))
+  holder = access.token_holder(tutor, id, person.role)
   token = auth.new_token()
-  tx.must_change(
-    "update {access.people_for_tutor(tutor)} set token_hash = {token.hash} where id = {id}"
-  )
+  tx.must_change("update {holder} set token_hash = {token.hash} where id = {id}")
   http.json_with_token(201, "token", token)
 }

@@ -1,6 +1,7 @@
 import tasks
 import server/scenarios { anonymous, wait }
-import ./studio { enroll, tutor, with_server, with_token }
+import server/test_db
+import ./studio { enroll, sign_in, tutor, with_server, with_token }
 
 with scenarios
 
@@ -15,6 +16,49 @@ test "only tutors add people and hand out tokens, and a new token ends the last 
     expect ann.client.post("/people/{ann.id}/token", "").status() == 403
     expect tess.client.post("/people/{ann.id}/token", "").status() == 201
     expect ann.client.get("/me").status() == 401
+  })
+}
+
+test "a tutor who isn't the admin can't add a tutor, or get another tutor's token" {
+  with_server(() => {
+    (tess, uma, admin) = (enroll("tess", "tutor"), enroll("uma", "tutor"), sign_in("admin", 1))
+    rows = test_db.read_rows()
+    keyed = tess.client.with_header("idempotency-key", "k")
+    for refusal in [
+      studio.add_person("vic", "tutor", keyed),
+      tess.client.post("/people/{uma.id}/token", ""),
+      tess.client.post("/people/{admin.id}/token", ""),
+    ] {
+      expect refusal.status() == 403 and refusal.text_at("code") == "admin_only"
+    }
+
+    expect test_db.read_rows() == rows
+    for user in [uma, admin] { expect user.client.get("/me").int_at("id") == user.id }
+  })
+}
+
+test "the admin, by either kind of token, adds tutors and replaces anyone's token" {
+  with_server(() => {
+    admin = if each(true, false) { tutor() } else { sign_in("admin", 1).client }
+    (ann, tess) = (enroll("ann"), enroll("tess", "tutor"))
+    expect studio.add_person("uma", "tutor", admin).status() == 201
+    for user in [ann, tess] {
+      expect admin.post("/people/{user.id}/token", "").status() == 201
+      expect user.client.get("/me").status() == 401
+    }
+
+    expect admin.post("/people/99/token", "").status() == 404
+    expect admin.post("/people/1/token", "").status() == 201
+  })
+}
+
+test "any tutor adds a student, and replaces their own token" {
+  with_server(() => {
+    tess = enroll("tess", "tutor")
+    expect studio.add_person("ann", "student", tess.client).status() == 201
+    expect tess.client.post("/people/99/token", "").status() == 404
+    renewed = with_token("tess", tess.client.post("/people/{tess.id}/token", "").text_at("token"))
+    expect tess.client.get("/me").status() == 401 and renewed.get("/me").int_at("id") == tess.id
   })
 }
 
