@@ -34,12 +34,13 @@ pub data Assignment is Json, Row {
 fn as_assignments(rows: Rows<access.Critiques>) -> Rows<Assignment> {
   """
     select critique.id, critique.work_id, critique.critic_id, critique.is_written,
-      not critique.is_written and exists (
-        select 1 from {access.makers()}
-          join {access.seats()} author on author.student_id = maker.student_id
-          join {access.seats()} critic on critic.team_id = author.team_id
-        where maker.work_id = critique.work_id
-          and critic.project_id = critique.project_id and critic.student_id = critique.critic_id
+      not critique.is_written and (
+        select seat.team_id from {access.seats()}
+        where seat.project_id = critique.project_id and seat.student_id = critique.critic_id
+      ) in (
+        select seat.team_id
+        from {access.makers()} join {access.seats()} on seat.student_id = maker.student_id
+        where maker.work_id = critique.work_id and seat.project_id = critique.project_id
       ) as is_on_hold
     from {rows}
     """
@@ -53,15 +54,6 @@ fn list_critiques(member: Member, edit tx: Tx, id: ProjectId, paging: Paging) ->
   _ = projects.find(edit tx, id)
   rows = access.visible_critiques(member).where("project_id = {id}")
   tx.page<Assignment>(as_assignments(rows), "id", paging.page())
-}
-
-// Oldest first.
-pub fn projects_with_holds(tutor: Tutor, edit tx: Tx) -> List<ProjectId> {
-  rows = access.visible_critiques(tutor.as_member())
-  tx.all<ProjectId>("""
-    select distinct project_id from {rows}
-    where id in (select id from {as_assignments(rows)} where is_on_hold) order by project_id
-    """)
 }
 
 // With no critic, the service chooses one.

@@ -139,8 +139,14 @@ pub data Repairs is Json {
 
 // A student who has just been seated may be able to take over critiques in any project.
 pub fn repair_every_project(tutor: Tutor, edit tx: Tx) -> Repairs {
+  // Asking the database which of these are on hold is much slower than reading them all.
+  project_ids = tx.all<ProjectId>("""
+    select distinct project_id from {access.critiques_for_tutor(tutor)}
+    where not is_written order by project_id
+    """)
+
   var repairs = Repairs {}
-  for id in critiques.projects_with_holds(tutor, edit tx) {
+  for id in project_ids {
     in_project = repair_critiques(tutor, edit tx, id, projects.load_seats(edit tx, id))
     repairs.reassigned += in_project.reassigned
     repairs.unrepaired_ids += in_project.unrepaired_ids

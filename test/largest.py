@@ -1,5 +1,5 @@
 #!/usr/bin/env python3
-"""Regroups a project that's at every quota, in ways that touch all of its drafts and critiques."""
+"""Regroups and joins projects that are at every quota, in ways that touch all of their drafts and critiques."""
 import os
 import subprocess
 import time
@@ -10,6 +10,9 @@ STUDENTS, WORKS, CRITIQUES = 500, 2000, 5
 
 # Of each work. It can be up to 490, but the rows then take two minutes to add.
 MAKERS = int(os.environ.get("MAKERS", 10))
+
+# How many full projects the last student to join finds with critiques on hold.
+PROJECTS = int(os.environ.get("PROJECTS", 2))
 
 
 def run_sql(statements):
@@ -40,6 +43,38 @@ def fill_with_drafts(project, team, makers):
         analyze work, maker, critique""")
 
 
+def fill_with_critiques(project, team, makers, critics):
+    fill_with_drafts(project, team, makers)
+    run_sql(f"""
+        update work set submitted_at = now() where project_id = {project};
+        insert into critique (project_id, work_id, critic_id)
+        select {project}, id, unnest(array{critics}) from work where project_id = {project};
+        analyze work, maker, critique""")
+
+
+def check_last_to_join(server, students):
+    """All but one of each work's critics are on its team. Returns the newcomer, who takes one."""
+    makers, critics = students[:MAKERS], students[-CRITIQUES:]
+    for _ in range(PROJECTS):
+        project, (home, _) = start_project(server, [students[:-1], students[-1:]])
+        fill_with_critiques(project, home, makers, critics)
+
+    token = server.token_for(critics[0])
+    held = timed(server, "GET", f"/projects/{project}/critiques", token=token)["items"]
+    assert [critique["is_on_hold"] for critique in held] == [True] * 100
+    refusal = server.call("POST", f"/critiques/{held[0]['id']}/feedback", {"text": "Perfect"}, token)
+    assert refusal[1]["code"] == "on_hold", refusal
+
+    added = timed(server, "POST", "/people", {"name": "The last", "role": "student"})
+    repairs = added["critiques"]
+    assert [repair["to_critic_id"] for repair in repairs["reassigned"]] == [added["id"]] * WORKS * PROJECTS
+    assert len(repairs["unrepaired_ids"]) == WORKS * (CRITIQUES - 2) * PROJECTS
+
+    path = f"/critiques/{repairs['reassigned'][0]['critique_id']}/feedback"
+    timed(server, "POST", path, {"text": "🎨" * 4000}, token=server.token_for(added["id"]))
+    return added["id"]
+
+
 def check_drafts(server, students, token):
     makers, others = students[:MAKERS], students[MAKERS:]
     project, (home, away) = start_project(server, [makers, others])
@@ -56,17 +91,15 @@ def check_critiques(server, students, token):
     makers, rest = students[:MAKERS], students[MAKERS:]
     critics, others = rest[:CRITIQUES], rest[CRITIQUES:]
     project, (home, critical, _) = start_project(server, [makers, critics, others])
-    fill_with_drafts(project, home, makers)
-    run_sql(f"""
-        update work set submitted_at = now() where project_id = {project};
-        insert into critique (project_id, work_id, critic_id)
-        select {project}, id, unnest(array{critics}) from work where project_id = {project};
-        analyze work, maker, critique""")
+    fill_with_critiques(project, home, makers, critics)
 
     both = {"team_id": critical, "into_team_id": home}
     repairs = timed(server, "POST", f"/projects/{project}/combine", both)["critiques"]
     assert len(repairs["reassigned"]) == WORKS * CRITIQUES and not repairs["unrepaired_ids"]
     assert {repair["to_critic_id"] for repair in repairs["reassigned"]} == set(others)
+
+    listed = timed(server, "GET", f"/projects/{project}/critiques")["items"]
+    assert [critique["is_on_hold"] for critique in listed] == [False] * 100
 
     portfolio = timed(server, "GET", f"/students/{makers[0]}/portfolio", token=token)
     assert len(portfolio["works"]["items"]) == 100 and portfolio["works"]["next"]
@@ -84,7 +117,8 @@ def check_quota_of_one_student(server, students, token):
 
 
 with serve() as server:
-    students = [server.enroll(f"Student {n}") for n in range(STUDENTS)]
+    students = [server.enroll(f"Student {n}") for n in range(STUDENTS - 1)]
+    students.append(check_last_to_join(server, students))
     refusal = server.call("POST", "/people", {"name": "One more", "role": "student"})
     assert refusal[1]["code"] == "class_full", refusal
 
