@@ -3,7 +3,9 @@
 An HTTP service on Postgres for one art class, whose project teams change midterm. A tutor moves a
 student, or dissolves, combines or splits teams. In the same transaction, each draft passes to the
 team with the most of its contributors, and critiques that are no longer valid are reassigned.
-Submitted work keeps its authors and its mark, and each student has a portfolio from all their teams.
+One that nobody could take over is on hold, and can't be written, until a regrouping or a late student
+puts that right. Submitted work keeps its authors and its mark, and each student has a portfolio from
+all their teams.
 
 ## Running it
 
@@ -37,6 +39,9 @@ another shell, on a new database:
     # Red joins Green. The draft goes with Ann, and Cy takes over Bo's critique.
     tutor /projects/1/combine '{"team_id":1,"into_team_id":2}'
     call $ann /students/2/portfolio
+
+Earlier builds let any tutor add tutors and get anyone's token, and those tokens still work. So after
+an upgrade, the admin should check the class list, and replace each tutor's token, even person 1's.
 
 ## Routes
 
@@ -74,10 +79,15 @@ Send a bearer token, and JSON. A `?` marks an optional field.
 - A tutor who tries what only the admin may gets 403 `admin_only`.
 - A list has up to 100 `items`. If it has a `next`, pass that as `?after=` for more.
 - A refusal has an `error`, and a `code` if a rule refused it. A write that's sent again within a day
-  with the same `Idempotency-Key` header gets the first reply, apart from one for a token.
+  with the same `Idempotency-Key` header gets the first reply, apart from one for a token. If that
+  was over 1 MiB, it gets 409 `already_done`.
 - The quotas are 500 students, 2,000 works in a project, of which a student can start 100, and 5
   critiques of a work. A name or a title has up to 100 characters, and any other text 4,000.
-- Writes run one at a time. At those quotas, a regrouping holds up the others for up to about 3 s.
+- Writes run one at a time. At those quotas, a regrouping holds up the others for up to about 3 s. A
+  joining can take that long for each project, though 0.1 to 0.5 s is more usual for a full one. There's
+  no quota of projects, but a request ends after 30 s. So a student could join 40 full projects with
+  8,000 critiques on hold in each, but not 70.
+- There's no rate limit, since students are known by name and a tutor can replace their token.
 
 NOTES.md has the rules, and what was decided where the spec is silent.
 
@@ -93,10 +103,14 @@ NOTES.md has the rules, and what was decided where the spec is silent.
   leaves its team for one that has more.
 - A repair leaves valid and written critiques alone, and drops none. A new critic is never an author,
   an author's teammate, or that work's critic already. An invalid critique is only left if nobody can
-  take it over at that regrouping.
+  take it over then. A student's joining uses the same repair.
 
 Those proofs stop at the SQL. Giving the functions the right rows, and a split a new team, and saving
 their answers, are only tested. That a draft has a contributor with a seat is checked on every call.
+
+**Proved** of the two functions that give write access to the class list: they refuse exactly when
+someone other than person 1 would add a tutor, or replace another tutor's token. Knowing who is calling
+and whose token it is, and keeping the write to that row, are only tested.
 
 **Proved of every route,** including any that's added: it only writes in a transaction that has taken
 a lock, and has then checked the caller's token again. That doesn't cover migrations, or the library's
@@ -107,6 +121,7 @@ the class's data, and that the check refuses a token that has been replaced.
 - Every student has exactly one team in each project.
 - A submitted work and its authors never change, and its mark isn't deleted or moved to another work.
 - No critic made the work, no critique is deleted, and a written one keeps its critic.
+- A new critique's writer isn't on a team with any of the work's authors.
 - New feedback goes to exactly a work's makers, a team's members or one person. After that, neither
   it nor its recipients can be changed, added to or deleted.
 
@@ -117,11 +132,13 @@ the build fails if any module but the one for marking asks for write access to m
 - How ties are broken, which team a late student or an unnamed member of a dissolved one goes to,
   which eligible critic is chosen, what a regrouping reports, and what a portfolio has. Generated
   terms of up to 200 steps, with two projects and late students, are compared with a plain model.
+- Which critiques are shown on hold and refused with `on_hold`, and that a joining repairs and reports
+  every project. The generated terms cover those too.
 - Who may see or do what, on every route, and who is credited for a draft.
 - That the times in a portfolio are in the order in which things were saved.
 - That a student's replies don't depend on a classmate's marks or feedback. One scene is played with
   and without them, and the replies are compared byte for byte. That leaves out timing, and one thing
   that does depend on them: a written critique is never passed to another student. Works and
   critiques are numbered in order, so a student can tell about how many there are.
-- Calls that race, crashes during a regrouping, thousands of generated requests, a busy class on two
-  servers, and the largest project.
+- Calls that race, crashes during a regrouping or a joining, thousands of generated requests, a busy
+  class on two servers, and the largest project.
