@@ -5,10 +5,11 @@ There are none.
 
 ## Rules that must always hold
 1. Regrouping never changes who is credited for my submitted work, or its mark.
-2. I'm on exactly one team in each project.
+2. While I'm in the class, I'm on exactly one team in each project.
 3. I'm never assigned to critique work that I helped make.
 4. A critique assignment of mine that's still valid is left alone, and so is one that I've written.
-5. A draft is always with a team that holds the most of its contributors.
+5. A draft is with a team that has the most of its contributors who are in the class, and is shelved
+   exactly when there are none.
 6. My portfolio has all of my work and the feedback that was meant for me, whichever teams I've been
    on. No other student can read it.
 7. Once my token has been replaced, nothing more is saved with the old one.
@@ -16,17 +17,31 @@ There are none.
 9. A student's joining leaves valid and written critiques alone, and leaves none on hold that someone
    could take over.
 10. Nobody but the admin can make a tutor, or get another tutor's token.
+11. From when I leave until I return, I'm on no team, I'm given no new critique, and nothing that I
+    send is saved.
+12. Leaving and returning never change the authors or mark of submitted work, or drop a work or
+    feedback from anyone's portfolio.
 
 ## Other rules
-- A server holds one class. Every tutor manages every project, and every student takes part in every
-  project. Nobody can leave the class.
+- A server holds one class. Every tutor manages every project, and every student who is in the class
+  takes part in every project.
+- Any tutor may record that a student has left, or has returned. The only student still in the class
+  can't leave. Each leaving or return is saved whole or not at all.
+- A student who has left stays in the class list, and counts toward the 500. A new project, a
+  regrouping, a credit or a critique assignment treats them as it does someone who isn't a student.
+- They keep their credit and marks, and their submitted work can still be marked and critiqued. They
+  get feedback on their works or for them alone, but no team's.
+- Their token only reads `/me` and their own portfolio. Whatever else a student could do gets 403
+  `has_left`, and what no student could do is refused as it is for any student. A tutor can still
+  replace the token.
 - The admin is person 1, by `ADMIN_TOKEN` or by a token of their own. Every tutor may add a student,
   and replace a student's token or their own.
 - There's no rate limit, since students are known by name and a tutor can replace their token.
-- A write whose token is replaced while it's on its way is refused. A read that had already begun
-  can still be answered, for about 5 s.
-- A new project's teams must have every student exactly once. A student who joins the class later is
-  put on the smallest team of each project, or the oldest of those.
+- A write is refused if its token is replaced or its student leaves while it's on its way. So is one
+  that was sent just before they returned. A read that had already begun can still be answered, for
+  about 5 s.
+- A new project's teams must have every student in the class exactly once. A student who joins later,
+  or returns, is put on the smallest team of each project, or the oldest of those.
 - A team ends when nobody is left on it. Its name can't be used again in that project.
 - When a team is dissolved, the members that the tutor names move first. The rest go one at a time
   to the smallest team, or the oldest of those.
@@ -38,18 +53,23 @@ There are none.
 - A team holds "most of" a draft's contributors if it has at least as many as any other team.
 - If teams tie for a draft, it stays with its team if that's one of them. Otherwise it follows the
   most contributors from that team, and then goes to the oldest team.
+- Each regrouping, leaving or return places drafts again. A shelved draft has no team, nobody can
+  change it, and only its makers and tutors see it. It passes to the team of the first contributor to
+  return.
 - Any contributor on the team that holds a draft can submit it. It then keeps that team's name, and
   can't be edited.
 - A work has one mark, from 0 to 100, which a tutor can correct. Only its authors and tutors see it.
 - Only submitted work is critiqued. When the service chooses a critic, it takes the eligible student
   with the fewest critiques in that project, written or not, and then the first to join the class.
-- A critique is valid while its critic's team has none of the work's authors. One that's unwritten
-  and isn't valid is on hold. Its critic can't write it, but can still see the work, and it still
-  counts toward their load and the work's five.
-- If a regrouping parts a critic from the authors, the critique is valid again, and stays with them.
-- Each regrouping tries to repair its project's critiques on hold. A student's joining does the same
-  for every project once they're seated, and is saved with those repairs or not at all. Adding a
-  tutor repairs nothing.
+- A critique is valid while its critic is on a team that has none of the work's authors. An author
+  who has left is nobody's teammate. One that's unwritten and isn't valid is on hold, as when its
+  critic has left. Its critic can't write it, but can still see the work while they're in the class,
+  and it still counts toward their load and the work's five.
+- A critique on hold that becomes valid again stays with its critic. One that was handed on isn't
+  taken back while it's valid.
+- Each regrouping tries to repair its project's critiques on hold. A student's joining, leaving or
+  return does the same for every project once the seats have changed, and is saved with those repairs
+  or not at all. Adding a tutor repairs nothing.
 - Two gaps are accepted. A classmate could notice that a critique has been written, since it's then
   never reassigned. And plain SQL can reassign a valid critique, though no route does.
 - Feedback goes to a work's makers or a team's members as they are when it's written. So someone who
