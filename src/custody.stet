@@ -1,9 +1,10 @@
-// Which team holds a draft after a regrouping.
+// Which team holds a draft after the seats have changed.
 import sql { Row }
 import ./ids { PersonId, TeamId, WorkId }
 import ./seating { Seats }
 
-pub data Draft is Row { id: WorkId, team_id: TeamId, maker_ids: List<PersonId> }
+// A draft with no team is shelved.
+pub data Draft is Row { id: WorkId, team_id: TeamId?, maker_ids: List<PersonId> }
 
 spec fn headcount(students: [PersonId], team: TeamId, seats: Seats) -> Int {
   students.count(student => seats.get(student) == team)
@@ -11,27 +12,31 @@ spec fn headcount(students: [PersonId], team: TeamId, seats: Seats) -> Int {
 
 // In a tie it stays where it is. If it can't, it follows the most makers from its last team, as
 // when that team is combined into another. Failing that, it goes to the oldest team.
-pub fn next_team(draft: Draft, before: Seats, after: Seats) -> TeamId {
-  require draft.maker_ids.any(maker => after.has(maker))
-
+pub fn next_team(draft: Draft, before: Seats, after: Seats) -> TeamId? {
   claim never panics
 
+  // It's shelved exactly when none of its makers is in the class.
+  claim (result is none) == every maker in draft.maker_ids { not after.has(maker) }
+
   // No team has more of its makers.
-  claim every team: TeamId {
-    headcount(draft.maker_ids, team, after) <= headcount(draft.maker_ids, result, after)
+  claim if result is some(chosen) {
+    every team: TeamId {
+      headcount(draft.maker_ids, team, after) <= headcount(draft.maker_ids, chosen, after)
+    }
   }
 
-  // It only leaves its team for one that has more of them.
-  claim result == draft.team_id
-    or headcount(draft.maker_ids, result, after) > headcount(draft.maker_ids, draft.team_id, after)
+  // It only leaves its team for another if that has more of them.
+  claim if result is some(chosen) and draft.team_id is some(held_by) and chosen != held_by {
+    headcount(draft.maker_ids, chosen, after) > headcount(draft.maker_ids, held_by, after)
+  }
 
-  // It's never stranded where none of its makers can finish it.
-  claim any maker in draft.maker_ids { after.get(maker) == result }
+  // It's never stranded on a team where none of its makers can finish it.
+  claim result is none or any maker in draft.maker_ids { after.get(maker) == result }
 
   makers = tally(draft.maker_ids, after)
   holders = tally(draft.maker_ids.filter(maker => before.get(maker) == draft.team_id), after)
 
-  // A maker has a seat, so there's a team to choose.
+  // If a maker has a seat, there's a team to choose.
   prove every maker in draft.maker_ids {
     if after.get(maker) is some(team) {
       headcount(draft.maker_ids, team, after) > 0 and makers.has(team)
@@ -39,8 +44,7 @@ pub fn next_team(draft: Draft, before: Seats, after: Seats) -> TeamId {
   }
 
   makers.keys()
-      .min_by(team => (-makers[team], team != draft.team_id, -(holders.get(team) else 0), team))
-    else panic("a maker has a seat")
+    .min_by(team => (-makers[team], team != draft.team_id, -(holders.get(team) else 0), team))
 }
 
 // How many of these students are on each team.

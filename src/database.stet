@@ -214,5 +214,13 @@ pub Migrations is db.Schema {
             and writer.project_id = critique.project_id and writer.student_id = new.writer_id)
         """,
     ),
+    // A draft is shelved, with no team, while none of its makers is in the class.
+    db.step(
+      "shelve_drafts",
+      """
+        alter table work alter column team_id drop not null,
+          add constraint submitted_work_has_a_team check (team_id is not null or submitted_at is null)
+        """,
+    ),
   ]
 }

@@ -50,6 +50,16 @@ test "the database keeps submitted work, its authors and its mark" {
   })
 }
 
+test "the database lets a draft have no team, but not a submitted work" {
+  with_class(class => {
+    id = class.draft([ann])
+    expect refusal("update work set team_id = null") == "it was saved"
+    shelved = tutor().get("/works/{id}")
+    expect shelved.json_at("team_id") == "null" and shelved.json_at("team_name") == "null"
+    expect refusal("update work set submitted_at = now()").contains("submitted_work_has_a_team")
+  })
+}
+
 test "the database keeps a maker from being their own critic" {
   with_class(class => {
     expect assign_to(cy, class.sketch([ann])).status() == 201

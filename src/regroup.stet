@@ -96,7 +96,8 @@ fn move_students(
 
 // ## Drafts
 
-data PassedDraft is Json { work_id: WorkId, from_team_id: TeamId, to_team_id: TeamId }
+data PassedDraft { work_id: WorkId, from_team_id: TeamId?, to_team_id: TeamId? }
+PassedDraft is Json { writes_null = true }
 
 fn pass_drafts(
   tutor: Tutor,

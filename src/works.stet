@@ -29,11 +29,12 @@ pub fn add_routes(edit router: http.Router<Bearer>) {
 
 // ## Reading
 
+// A shelved draft has no team.
 pub data Work is Row {
   id: WorkId,
   project_id: ProjectId,
-  team_id: TeamId,
-  team_name: Text,
+  team_id: TeamId?,
+  team_name: Text?,
   title: Text,
   body: Text,
   version: Int,
@@ -50,7 +51,7 @@ pub fn seen_by(member: Member) -> Rows<Work> {
       work.title, work.body, work.version, work.submitted_at, mark.points as mark,
       array(select student_id from {access.makers()} where work_id = work.id order by student_id)
         as maker_ids
-    from {access.visible_works(member)} join {access.teams()} on team.id = work.team_id
+    from {access.visible_works(member)} left join {access.teams()} on team.id = work.team_id
       left join {access.visible_marks(member)} on mark.work_id = work.id
     """
 }
