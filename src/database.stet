@@ -5,6 +5,9 @@ import server/idempotency_sql
 
 pub type Migrations {}
 
+const critic_is_seated: Literal =
+  "exists (select 1 from seat where project_id = new.project_id and student_id = new.critic_id)"
+
 // At startup the server runs any of these that it hasn't run before. To change a table, add a step
 // at the end, and never edit one that has run.
 pub Migrations is db.Schema {
@@ -220,6 +223,58 @@ pub Migrations is db.Schema {
       """
         alter table work alter column team_id drop not null,
           add constraint submitted_work_has_a_team check (team_id is not null or submitted_at is null)
+        """,
+    ),
+    // An older build would let a student who has left read the class's work, so it mustn't start.
+    db.step(
+      "add_person_has_left",
+      """
+        alter table person add column has_left boolean not null default false,
+          add constraint only_students_leave check (role = 'student' or not has_left)
+        """,
+    ).block_rollback(),
+    // A student has seats exactly while they're in the class.
+    db_rules.on_update(
+      "seats_follow_the_student",
+      "person",
+      """
+        case
+          when new.has_left = old.has_left then true
+          when new.has_left then not exists (select 1 from seat where student_id = new.id)
+          else not exists (
+            select id from project except select project_id from seat where student_id = new.id)
+        end
+        """,
+    ),
+    db_rules.on_insert(
+      "leaver_gains_no_seat",
+      "seat",
+      "exists (select 1 from person where id = new.student_id and not has_left)",
+    ),
+    db_rules.on_delete(
+      "only_a_leaver_loses_a_seat",
+      "seat",
+      "exists (select 1 from person where id = old.student_id and has_left)",
+    ),
+    db_rules.drop("seat_is_kept"),
+    db_rules.on_insert(
+      "project_seats_the_class",
+      "project",
+      """
+        not exists (
+          select id from person where role = 'student' and not has_left
+          except select student_id from seat where project_id = new.id)
+        """,
+    ),
+    db_rules.drop("project_seats_everyone"),
+    // A critique can outlast its critic's seat, but they need one to be given it or to write it.
+    db_rules.on_insert("new_critic_is_seated", "critique", critic_is_seated),
+    db_rules.on_update("critic_is_seated", "critique", critic_is_seated),
+    db.step(
+      "critique_outlasts_seat",
+      """
+        alter table critique drop constraint critique_project_id_critic_id_fkey,
+          add foreign key (critic_id) references person
         """,
     ),
   ]

@@ -22,16 +22,49 @@ fn refusal_of(statement: sql.Statement) -> Text {
   "it was saved"
 }
 
-test "the database keeps each student on exactly one team of each project" {
+test "the database keeps each student in the class on exactly one team of each project" {
   with_class(_ => {
     expect refusal("insert into seat values (1, 2, 2)").contains("seat_pkey")
-    expect refusal("delete from seat where student_id = 2").contains("seat_is_kept")
+    expect refusal("delete from seat where student_id = 2").contains("only_a_leaver_loses_a_seat")
     expect refusal("update seat set student_id = 1 where student_id = 2")
       .contains("seat_keeps_its_student")
-    expect refusal("insert into project (name) values ('Ink')").contains("project_seats_everyone")
+    expect refusal("insert into project (name) values ('Ink')").contains("project_seats_the_class")
     expect refusal("insert into person (name, role) values ('gus', 'student')")
       .contains("student_is_seated")
     expect refusal("update person set role = 'student' where id = 1").contains("role_is_final")
+  })
+}
+
+const ann_leaves: Sql = """
+  with unseated as (delete from seat where student_id = 2)
+  update person set has_left = true where id = 2
+  """
+
+test "the database keeps a student off every team from when they leave until they return" {
+  with_class(_ => {
+    expect refusal("update person set has_left = true where id = 1").contains("only_students_leave")
+    expect refusal("update person set has_left = true where id = 2")
+      .contains("seats_follow_the_student")
+    expect refusal(ann_leaves) == "it was saved"
+    expect tutor().get("/people").json_at("items.1.has_left") == "true"
+
+    expect refusal("insert into seat values (1, 2, 1)").contains("leaver_gains_no_seat")
+    expect refusal("update person set has_left = false").contains("seats_follow_the_student")
+    expect refusal(
+      "with seated as (insert into seat values (1, 2, 1)) update person set has_left = false"
+    ) == "it was saved"
+  })
+}
+
+test "the database lets a student who has left keep a critique, but not gain or write one" {
+  with_class(class => {
+    _ = (assign_to(ann, class.sketch([cy])), assign_to(bo, class.sketch([di])))
+    expect refusal(ann_leaves) == "it was saved"
+    expect refusal("update critique set is_written = true where id = 1")
+      .contains("critic_is_seated")
+    expect refusal("update critique set critic_id = 2 where id = 2").contains("critic_is_seated")
+    expect refusal("insert into critique (project_id, work_id, critic_id) values (1, 2, 2)")
+      .contains("new_critic_is_seated")
   })
 }
 

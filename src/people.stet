@@ -27,7 +27,7 @@ pub fn add_routes(edit router: http.Router<Bearer>) {
   router.change("POST /people/:id/token", replace_token, key: :ignored)
 }
 
-data Person is Json, Row { id: PersonId, name: Text, role: Role }
+data Person is Json, Row { id: PersonId, name: Text, role: Role, has_left: Bool }
 
 fn show_self(member: Member) -> Person { error.found(db.find<Person>(access.people(), member.id)) }
 

@@ -8,7 +8,7 @@ with scenarios
 test "only tutors add people and hand out tokens, and a new token ends the last one" {
   with_server(() => {
     (ann, tess) = (enroll("ann"), enroll("tess", "tutor"))
-    expect ann.client.get("/me").body == `{"id":2,"name":"ann","role":"student"}`
+    expect ann.client.get("/me").body == `{"id":2,"name":"ann","role":"student","has_left":false}`
     expect ann.client.get("/people").int_at("items.size") == 3
     expect anonymous().get("/people").status() == 401
 
