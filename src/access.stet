@@ -166,6 +166,11 @@ pub fn token_holder(tutor: Tutor, id: PersonId, role: Role) -> Writable<People, 
   People.rows().restrict_to("id = {id} and role = {role}")
 }
 
+// The row of a student whose leaving or return this tutor may record.
+pub fn student_row(_: Tutor, id: PersonId) -> Writable<People, Everyone> {
+  People.rows().restrict_to("id = {id} and role = 'student'")
+}
+
 // The admin may have signed in by either kind of token.
 fn check_is_admin(tutor: Tutor) {
   if tutor.id != admin.person_id {

@@ -29,18 +29,18 @@ pub data Assignment is Json, Row {
   is_on_hold: Bool,
 }
 
-// A critique is on hold while it's unwritten and its critic is an author's teammate. That follows
-// from the seats, so it isn't stored.
+// A critique is on hold while it's unwritten, and its critic has left or is an author's teammate.
+// That follows from the seats, so it isn't stored.
 fn as_assignments(rows: Rows<access.Critiques>) -> Rows<Assignment> {
   """
     select critique.id, critique.work_id, critique.critic_id, critique.is_written,
-      not critique.is_written and (
-        select seat.team_id from {access.seats()}
+      not critique.is_written and not exists (
+        select 1 from {access.seats()}
         where seat.project_id = critique.project_id and seat.student_id = critique.critic_id
-      ) in (
-        select seat.team_id
-        from {access.makers()} join {access.seats()} on seat.student_id = maker.student_id
-        where maker.work_id = critique.work_id and seat.project_id = critique.project_id
+          and seat.team_id not in (
+            select seat.team_id
+            from {access.makers()} join {access.seats()} on seat.student_id = maker.student_id
+            where maker.work_id = critique.work_id and seat.project_id = critique.project_id)
       ) as is_on_hold
     from {rows}
     """

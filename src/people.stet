@@ -1,4 +1,5 @@
 // The class list. Tutors add students and hand out their tokens, and the admin does so for tutors.
+// A student who leaves the class stays on the list.
 import error
 import json { Json }
 import sql { Row }
@@ -11,7 +12,7 @@ import ./access { Bearer, Member, Role, Tutor }
 import ./ids { PersonId }
 import ./inputs { Name, Paging }
 import ./projects
-import ./regroup { Repairs }
+import ./regroup { ProjectReport, Repairs }
 
 // A regrouping reads all of a project's seats at once.
 const max_students = 500
@@ -20,8 +21,11 @@ pub fn add_routes(edit router: http.Router<Bearer>) {
   router.read("GET /me", show_self)
   router.read("GET /people", list_people)
 
-  // A student's joining may repair as many critiques as a regrouping does.
-  router.with(http.Options { cpu: 5s }, group => group.change("POST /people", add_person))
+  // Each of these may repair as many critiques as a regrouping does.
+  router.with(http.Options { cpu: 5s }, group => {
+    group.change("POST /people", add_person)
+    group.change("POST /students/:id/leave", leave)
+  })
 
   // A token is never stored, so a retry can't be sent the same one. It gets a new one.
   router.change("POST /people/:id/token", replace_token, key: :ignored)
@@ -55,6 +59,23 @@ fn add_person(tutor: Tutor, edit tx: Tx, new: NewPerson) -> Created<Added> {
 
   projects.seat_newcomer(tutor, edit tx, id)
   Created(Added { id, critiques: regroup.repair_every_project(tutor, edit tx) })
+}
+
+data Reports is Json { projects: List<ProjectReport> }
+
+fn leave(tutor: Tutor, edit tx: Tx, id: PersonId) -> Reports {
+  student = access.student_row(tutor, id)
+  if error.found(tx.find<Person>(student, id)).has_left {
+    fail error.conflict("that student has already left", code: "has_left")
+  }
+
+  // So every project always has a team, on which to seat whoever joins or returns.
+  if projects.load_class(edit tx) == [id] {
+    fail error.conflict("the only student in the class can't leave", code: "last_student")
+  }
+
+  tx.must_change("update {student} set has_left = true where id = {id}")
+  Reports { projects: regroup.unseat_everywhere(tutor, edit tx, id) }
 }
 
 // The person's last token stops working.

@@ -26,6 +26,7 @@ fn set_up_pair(name: Str) -> Customer {
   _ = (move_student(author.id, red), move_student(critic.id, red))
   pair = split_off([author.id, critic.id], "Pair {author.id}")
   _ = dissolve_team(pair, [(author.id, red), (critic.id, red)])
+  _ = studio.combine_teams(split_off([author.id], "Alone {author.id}"), red)
   team = split_off([author.id], "Team {author.id}")
   _ = split_off([critic.id], "Team {critic.id}")
 
@@ -67,6 +68,7 @@ fn set_up_pair(name: Str) -> Customer {
     staff_only: [
       "POST /people",
       "/people/:id/token",
+      "/students/:id/leave",
       "POST /projects",
       "/projects/:id/move",
       "/projects/:id/dissolve",

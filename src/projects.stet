@@ -55,10 +55,9 @@ data Seat is Row { project_id: ProjectId, student_id: PersonId, team_id: TeamId 
 
 fn add_project(tutor: Tutor, edit tx: Tx, new: NewProject) -> Created<Added> {
   error.check(not new.teams.is_empty(), "a project needs a team", code: "no_teams")
-  class = tx.all<PersonId>("select id from {access.people()} where role = 'student' order by id")
   error.check(
-    new.teams.flat_map(team => team.student_ids).sorted() == class,
-    "the teams must have every student exactly once, and nobody else",
+    new.teams.flat_map(team => team.student_ids).sorted() == load_class(edit tx),
+    "the teams must have every student in the class exactly once, and nobody else",
     code: "not_the_class",
   )
 
@@ -77,6 +76,13 @@ fn add_project(tutor: Tutor, edit tx: Tx, new: NewProject) -> Created<Added> {
 
   _ = tx.insert_all(access.seats_for_tutor(tutor), seats)
   Created(Added { id, team_ids })
+}
+
+// The students who haven't left, in the order in which they joined.
+pub fn load_class(edit tx: Tx) -> List<PersonId> {
+  tx.all<PersonId>(
+    "select id from {access.people()} where role = 'student' and not has_left order by id"
+  )
 }
 
 pub fn add_team(tutor: Tutor, edit tx: Tx, project_id: ProjectId, name: Name) -> TeamId {

@@ -1,5 +1,6 @@
 // A tutor changes a project's teams. Each change is one transaction, with all that follows from it.
 import error
+import format { Flat }
 import json { Json }
 import sql { Row }
 import server/db { Tx }
@@ -25,7 +26,7 @@ pub fn add_routes(edit router: http.Router<Bearer>) {
 }
 
 // What a regrouping changed.
-data Report is Json {
+pub data Report is Json {
   moved_students: List<MovedStudent>,
   passed_drafts: List<PassedDraft>,
   critiques: Repairs,
@@ -60,14 +61,42 @@ fn regroup(tutor: Tutor, edit tx: Tx, id: ProjectId, change: Change) -> Report {
     fail error.conflict("{refusal.reason}", code: "{refusal}")
   }
 
+  save_seats(tutor, edit tx, id, before, after)
+}
+
+// Moves the students, and then the drafts and the critiques that depend on them.
+fn save_seats(tutor: Tutor, edit tx: Tx, id: ProjectId, before: Seats, after: Seats) -> Report {
   moved_students = move_students(tutor, edit tx, id, before, after)
   passed_drafts = pass_drafts(tutor, edit tx, id, before, after)
   Report { moved_students, passed_drafts, critiques: repair_critiques(tutor, edit tx, id, after) }
 }
 
+// ## Leaving the class
+
+pub data ProjectReport is Json { project_id: ProjectId, report: Flat<Report> }
+
+pub fn unseat_everywhere(tutor: Tutor, edit tx: Tx, student_id: PersonId) -> List<ProjectReport> {
+  every_project(edit tx).map(id => {
+    before = projects.load_seats(edit tx, id)
+    report = save_seats(tutor, edit tx, id, before, without(before, student_id))
+    ProjectReport { project_id: id, report: Flat(report) }
+  })
+}
+
+fn every_project(edit tx: Tx) -> List<ProjectId> {
+  tx.all<ProjectId>("select id from {access.projects()} order by id")
+}
+
+// The others keep their order, which breaks ties between critics.
+fn without(take seats: Seats, student_id: PersonId) -> Seats {
+  seats.retain((other, _) => other != student_id)
+  seats
+}
+
 // ## Students
 
-data MovedStudent is Json { student_id: PersonId, from_team_id: TeamId, to_team_id: TeamId }
+pub data MovedStudent { student_id: PersonId, from_team_id: TeamId, to_team_id: TeamId? }
+pub MovedStudent is Json { writes_null = true }
 
 fn move_students(
   tutor: Tutor,
@@ -78,12 +107,15 @@ fn move_students(
 ) -> List<MovedStudent> {
   var moved = List<MovedStudent>()
   for student_id, from_team_id in before {
-    to_team_id = after[student_id]
+    to_team_id = after.get(student_id)
     if to_team_id == from_team_id { continue }
-    tx.must_change("""
-      update {access.seats_for_tutor(tutor)} set team_id = {to_team_id}
-      where project_id = {id} and student_id = {student_id}
-      """)
+    seat = access.seats_for_tutor(tutor).where("project_id = {id} and student_id = {student_id}")
+    if to_team_id is some(team_id) {
+      tx.must_change("update {seat} set team_id = {team_id}")
+    } else {
+      tx.must_change("delete from {seat}")
+    }
+
     tx.execute("""
       insert into {access.departures_for_tutor(tutor)} (student_id, team_id, left_at)
       values ({student_id}, {from_team_id}, clock_timestamp())
@@ -96,8 +128,8 @@ fn move_students(
 
 // ## Drafts
 
-data PassedDraft { work_id: WorkId, from_team_id: TeamId?, to_team_id: TeamId? }
-PassedDraft is Json { writes_null = true }
+pub data PassedDraft { work_id: WorkId, from_team_id: TeamId?, to_team_id: TeamId? }
+pub PassedDraft is Json { writes_null = true }
 
 fn pass_drafts(
   tutor: Tutor,

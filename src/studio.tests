@@ -42,6 +42,10 @@ pub fn sign_in(name: Str, id: Int) -> User {
   User { id, client: with_token(name, tutor().post("/people/{id}/token", "").text_at("token")) }
 }
 
+pub fn leave(student: Int, caller: TestClient = tutor()) -> Reply {
+  caller.post("/students/{student}/leave", "\{}")
+}
+
 // The ids that `start_class` gives its students and teams.
 pub const ann = 2
 pub const bo = 3
@@ -153,6 +157,9 @@ pub fn critic_ids() -> List<Int> {
 pub fn held_ids(reader: TestClient = tutor()) -> List<Int> {
   critiques_seen_by(reader).filter(critique => critique.is_on_hold).map(critique => critique.id)
 }
+
+// Its status and its code, as in "409 has_left".
+pub fn refusal(reply: Reply) -> Text { "{reply.status()} {reply.text_at("code")}" }
 
 // Gives feedback on whatever is at this path.
 pub fn say(writer: TestClient, path: Str, text: Str) -> Reply {

@@ -18,6 +18,7 @@ const words: Str = `{"text":"Too dark"}`
 const writes: List<Write> = [
   Write { by: :tutor, path: "/people", body: `{"name":"hal","role":"student"}` },
   Write { by: :tutor, path: "/people/3/token", body: `{}` },
+  Write { by: :tutor, path: "/students/2/leave", body: `{}` },
   Write {
     by: :tutor,
     path: "/projects",
