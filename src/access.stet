@@ -21,16 +21,31 @@ pub Role is Json
 pub Role is Row
 
 // Whose token a request came with, and which. The admin's is a setting, and has no stored hash.
-pub type Bearer { person_id: PersonId, token_hash: [u8; 32]? }
+// `has_left` is as it was when the request signed in.
+pub type Bearer { person_id: PersonId, token_hash: [u8; 32]?, has_left: Bool }
+
+// Anyone on the class list, even a student who has left.
+pub check Listed { pub readonly id: PersonId }
+
+pub Listed is verbs.Caller<Bearer> {
+  checks = []
+  may_write = false
+  never_refuses = true
+  fn admit(take by: SignedIn<Bearer>, _given: (), edit _tx: NoDatabase) -> Listed {
+    Listed { id: by.id.person_id }
+  }
+}
 
 // Anyone in the class, who is reading.
 pub check Member { pub readonly id: PersonId, role: Role }
 
 pub Member is verbs.Caller<Bearer> {
-  checks = []
+  checks = ["in the class"]
   may_write = false
-  never_refuses = true
   fn admit(take by: SignedIn<Bearer>, _given: (), edit _tx: NoDatabase) -> Member {
+    claim succeeds == not by.id.has_left
+
+    check_in_class(by.id.has_left)
     Member { id: by.id.person_id, role: Role.all[by.role] }
   }
 }
@@ -49,11 +64,22 @@ pub Tutor is verbs.Caller<Bearer> {
 }
 
 pub Student is verbs.Caller<Bearer> {
-  checks = ["student"]
+  checks = ["student", "in the class"]
+
+  // What they send while they're away is refused, even if it's a repeat or they're back by its
+  // turn.
+  fn enter(by: SignedIn<Bearer>, _request: http.Request) { check_in_class(by.id.has_left) }
+
   fn admit(take by: SignedIn<Bearer>, _given: (), edit tx: Tx) -> Student {
     if by.role != Int(Role.student) { fail error.forbidden("only a student can do that") }
     take_turn(edit tx, by.id)
     Student { id: by.id.person_id }
+  }
+}
+
+fn check_in_class(has_left: Bool) {
+  if has_left {
+    fail error.forbidden("you've left the class", code: "has_left")
   }
 }
 
@@ -75,7 +101,7 @@ Class is auth.TenantKind { name = "class" }
 fn take_turn(edit tx: Tx, bearer: Bearer) {
   claim if succeeds { Tx.lock returned _ }
 
-  // Replacing a token takes a turn too, so one that's good now is good until the commit.
+  // Replacing a token and leaving take a turn too, so one that's good now is good until the commit.
   claim before check_token { Tx.lock returned _ }
   claim if succeeds { check_token(_, bearer) returned _ }
 
@@ -83,12 +109,12 @@ fn take_turn(edit tx: Tx, bearer: Bearer) {
   check_token(edit tx, bearer)
 }
 
-// Fails if the token has been replaced since the request signed in with it.
+// Fails if the token has been replaced, or its student has left, since the request signed in.
 fn check_token(edit tx: Tx, bearer: Bearer) {
   token_hash = bearer.token_hash else return
-  if tx.one<Int>("select id from {people()} where token_hash = {token_hash}") is none {
-    fail error.new(401, "your token has been replaced", code: "token_replaced")
-  }
+  has_left = tx.one<Bool>("select has_left from {people()} where token_hash = {token_hash}")
+    else fail error.new(401, "your token has been replaced", code: "token_replaced")
+  check_in_class(has_left)
 }
 
 // The portfolio of the student in the path, which only they and tutors may read.
@@ -113,9 +139,9 @@ pub fn check_is_student(edit tx: Tx, id: PersonId) {
 }
 
 // The first migration adds this person, who is a tutor.
-const admin = Bearer { person_id: PersonId(1), token_hash: none }
+const admin = Bearer { person_id: PersonId(1), token_hash: none, has_left: false }
 
-data TokenOwner is Row { id: PersonId, role: Role }
+data TokenOwner is Row { id: PersonId, role: Role, has_left: Bool }
 
 // The admin's token is a setting. Every other is stored, as its hash.
 pub fn sign_in(request: http.SignInRequest, admin_token: keys.Key) -> auth.SignIn<Bearer> {
@@ -132,7 +158,7 @@ pub fn sign_in(request: http.SignInRequest, admin_token: keys.Key) -> auth.SignI
 
 fn find_bearer(take token_hash: [u8; 32]) -> auth.LookupResult<Bearer> {
   owner = People.whole().find_by_token<TokenOwner>("token_hash", token_hash) else return :unknown
-  :found(Bearer { person_id: owner.id, token_hash }, Int(owner.role))
+  :found(Bearer { person_id: owner.id, token_hash, has_left: owner.has_left }, Int(owner.role))
 }
 
 // A person's idempotency keys are kept under this, so they outlast a token.

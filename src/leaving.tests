@@ -110,3 +110,39 @@ test "an author's leaving ends their teammate's hold, but not one whose critic h
     expect critic_ids() == [bo, cy] and held_ids() == [2]
   })
 }
+
+test "a leaver's token reads only who they are and their portfolio, and can still be replaced" {
+  with_class(class => {
+    _ = (class.sketch([ann]), class.draft([ann]), leave(ann))
+    client = if each(false, true) { studio.sign_in("ann", ann).client } else { class.by(ann) }
+    expect client.get("/me").body == `{"id":2,"name":"ann","role":"student","has_left":true}`
+    for part in ["portfolio", "works", "feedback"] {
+      expect client.get("/students/{ann}/{part}").status() == 200
+      expect client.get("/students/{bo}/{part}").status() == 404
+    }
+
+    next = client.get("/students/{ann}/works?limit=1").text_at("next")
+    expect client.get("/students/{ann}/works?after={next}").int_at("items.0.id") == 2
+
+    for path in [
+      "/people",
+      "/projects",
+      "/projects/1",
+      "/projects/1/works",
+      "/projects/1/critiques",
+      "/works/1",
+      "/works/999",
+    ] {
+      expect refusal(client.get(path)) == "403 has_left"
+    }
+  })
+}
+
+test "a leaver's repeat of an earlier write is refused too" {
+  with_class(class => {
+    keyed = class.by(ann).with_header("idempotency-key", "k")
+    expect keyed.post("/projects/1/works", `{"title":"Pears"}`).status() == 201
+    _ = leave(ann)
+    expect refusal(keyed.post("/projects/1/works", `{"title":"Pears"}`)) == "403 has_left"
+  })
+}

@@ -8,7 +8,7 @@ import server/db { Page, Tx }
 import server/http { Created }
 import server/row
 import server/verbs { Verbs }
-import ./access { Bearer, Member, Role, Tutor }
+import ./access { Bearer, Listed, Member, Role, Tutor }
 import ./ids { PersonId }
 import ./inputs { Name, Paging }
 import ./projects
@@ -33,7 +33,7 @@ pub fn add_routes(edit router: http.Router<Bearer>) {
 
 data Person is Json, Row { id: PersonId, name: Text, role: Role, has_left: Bool }
 
-fn show_self(member: Member) -> Person { error.found(db.find<Person>(access.people(), member.id)) }
+fn show_self(caller: Listed) -> Person { error.found(db.find<Person>(access.people(), caller.id)) }
 
 fn list_people(_: Member, paging: Paging) -> Page<Person> {
   db.page<Person>(access.people(), "id", paging.page())

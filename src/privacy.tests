@@ -20,8 +20,12 @@ fn split_off(students: List<Int>, name: Str) -> Int {
   split_team(red, students, name).int_at("moved_students.0.to_team_id")
 }
 
-// A customer here is an author and their critic, who have nothing to do with the other pair.
+// A customer here is an author and their critic, who have nothing to do with the other pair. Each
+// comes with a student who has left.
 fn set_up_pair(name: Str) -> Customer {
+  leaver = enroll("{name} the leaver")
+  _ = studio.leave(leaver.id)
+
   (author, critic) = (enroll("{name} the author"), enroll("{name} the critic"))
   _ = (move_student(author.id, red), move_student(critic.id, red))
   pair = split_off([author.id, critic.id], "Pair {author.id}")
@@ -65,6 +69,7 @@ fn set_up_pair(name: Str) -> Customer {
   Customer {
     people: students,
     staff: [tutor()],
+    refused: [(leaver.client, "/* except /me /healthz /students/:id/*")],
     staff_only: [
       "POST /people",
       "/people/:id/token",

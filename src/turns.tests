@@ -5,7 +5,9 @@ import time
 import server/scenarios { Reply, StoredRow, TestClient, wait }
 import server/test_db
 import ./access { Role }
-import ./studio { User, ann, assign_to, behind_a_queue, cy, enroll, tutor, with_class }
+import ./studio {
+  User, ann, assign_to, behind_a_queue, cy, enroll, leave, refusal, tutor, with_class,
+}
 
 with scenarios
 
@@ -52,8 +54,9 @@ const writes: List<Write> = [
 fn Write.send(self, client: TestClient) -> Reply { client.call(@method, @path, @body) }
 
 // Work 1 is a sketch that Ann is to critique, and work 2 is her draft.
-fn with_each_write(scene: fn(Write, User)) {
-  write = writes[each(0..writes.size)]
+fn with_each_write(by: [Role] = Role.all, scene: fn(Write, User)) {
+  chosen = writes.filter(write => by.has(write.by))
+  write = chosen[each(0..chosen.size)]
   with_class(class => {
     _ = (assign_to(ann, class.sketch([cy])), class.draft([ann]))
     scene(write, if write.by == :tutor { enroll("tess", "tutor") } else { class.students[0] })
@@ -87,6 +90,22 @@ test "a write is saved if it's only someone else's token that has been replaced"
     )
 
     expect reply.status() is 200..=204
+  })
+}
+
+test "no write is saved once its student has left, even if it was begun before" {
+  with_each_write(by: [:student], (write, user) => {
+    (reply, rows) = tasks.all(
+      () => write.send(user.client.with_slow_body(2s)),
+      () => {
+        wait(1s)
+        expect leave(user.id).status() == 200
+        test_db.read_rows()
+      },
+    )
+
+    expect refusal(reply) == "403 has_left" and refusal(write.send(user.client)) == "403 has_left"
+    expect test_db.read_rows() == rows
   })
 }
 
