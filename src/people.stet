@@ -25,6 +25,7 @@ pub fn add_routes(edit router: http.Router<Bearer>) {
   router.with(http.Options { cpu: 5s }, group => {
     group.change("POST /people", add_person)
     group.change("POST /students/:id/leave", leave)
+    group.change("POST /students/:id/return", come_back)
   })
 
   // A token is never stored, so a retry can't be sent the same one. It gets a new one.
@@ -76,6 +77,16 @@ fn leave(tutor: Tutor, edit tx: Tx, id: PersonId) -> Reports {
 
   tx.must_change("update {student} set has_left = true where id = {id}")
   Reports { projects: regroup.unseat_everywhere(tutor, edit tx, id) }
+}
+
+fn come_back(tutor: Tutor, edit tx: Tx, id: PersonId) -> Reports {
+  student = access.student_row(tutor, id)
+  if not error.found(tx.find<Person>(student, id)).has_left {
+    fail error.conflict("that student hasn't left", code: "not_left")
+  }
+
+  tx.must_change("update {student} set has_left = false where id = {id}")
+  Reports { projects: regroup.seat_everywhere(tutor, edit tx, id) }
 }
 
 // The person's last token stops working.

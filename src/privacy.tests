@@ -24,7 +24,7 @@ fn split_off(students: List<Int>, name: Str) -> Int {
 // comes with a student who has left.
 fn set_up_pair(name: Str) -> Customer {
   leaver = enroll("{name} the leaver")
-  _ = studio.leave(leaver.id)
+  _ = (studio.leave(leaver.id), studio.come_back(leaver.id), studio.leave(leaver.id))
 
   (author, critic) = (enroll("{name} the author"), enroll("{name} the critic"))
   _ = (move_student(author.id, red), move_student(critic.id, red))
@@ -74,6 +74,7 @@ fn set_up_pair(name: Str) -> Customer {
       "POST /people",
       "/people/:id/token",
       "/students/:id/leave",
+      "/students/:id/return",
       "POST /projects",
       "/projects/:id/move",
       "/projects/:id/dissolve",

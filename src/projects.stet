@@ -95,7 +95,7 @@ pub fn add_team(tutor: Tutor, edit tx: Tx, project_id: ProjectId, name: Name) ->
 
 data Opening is Row { project_id: ProjectId, team_id: TeamId }
 
-// Puts a student who has just joined the class on the smallest team of each project.
+// Puts a student who has just joined the class, or returned, on the smallest team of each project.
 pub fn seat_newcomer(tutor: Tutor, edit tx: Tx, student_id: PersonId) {
   openings = tx.all<Opening>("""
     select distinct on (project_id) project_id, team_id from {access.seats()}

@@ -71,7 +71,7 @@ fn save_seats(tutor: Tutor, edit tx: Tx, id: ProjectId, before: Seats, after: Se
   Report { moved_students, passed_drafts, critiques: repair_critiques(tutor, edit tx, id, after) }
 }
 
-// ## Leaving the class
+// ## Leaving and returning
 
 pub data ProjectReport is Json { project_id: ProjectId, report: Flat<Report> }
 
@@ -79,6 +79,21 @@ pub fn unseat_everywhere(tutor: Tutor, edit tx: Tx, student_id: PersonId) -> Lis
   every_project(edit tx).map(id => {
     before = projects.load_seats(edit tx, id)
     report = save_seats(tutor, edit tx, id, before, without(before, student_id))
+    ProjectReport { project_id: id, report: Flat(report) }
+  })
+}
+
+pub fn seat_everywhere(tutor: Tutor, edit tx: Tx, student_id: PersonId) -> List<ProjectReport> {
+  projects.seat_newcomer(tutor, edit tx, student_id)
+  every_project(edit tx).map(id => {
+    after = projects.load_seats(edit tx, id)
+    seated = MovedStudent { student_id, from_team_id: none, to_team_id: after[student_id] }
+    report = Report {
+      moved_students: [seated],
+      passed_drafts: pass_drafts(tutor, edit tx, id, without(after, student_id), after),
+      critiques: repair_critiques(tutor, edit tx, id, after),
+    }
+
     ProjectReport { project_id: id, report: Flat(report) }
   })
 }
@@ -95,7 +110,7 @@ fn without(take seats: Seats, student_id: PersonId) -> Seats {
 
 // ## Students
 
-pub data MovedStudent { student_id: PersonId, from_team_id: TeamId, to_team_id: TeamId? }
+pub data MovedStudent { student_id: PersonId, from_team_id: TeamId?, to_team_id: TeamId? }
 pub MovedStudent is Json { writes_null = true }
 
 fn move_students(

@@ -46,6 +46,10 @@ pub fn leave(student: Int, caller: TestClient = tutor()) -> Reply {
   caller.post("/students/{student}/leave", "\{}")
 }
 
+pub fn come_back(student: Int, caller: TestClient = tutor()) -> Reply {
+  caller.post("/students/{student}/return", "\{}")
+}
+
 // The ids that `start_class` gives its students and teams.
 pub const ann = 2
 pub const bo = 3

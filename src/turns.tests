@@ -6,7 +6,7 @@ import server/scenarios { Reply, StoredRow, TestClient, wait }
 import server/test_db
 import ./access { Role }
 import ./studio {
-  User, ann, assign_to, behind_a_queue, cy, enroll, leave, refusal, tutor, with_class,
+  User, ann, assign_to, behind_a_queue, come_back, cy, enroll, leave, refusal, tutor, with_class,
 }
 
 with scenarios
@@ -21,6 +21,7 @@ const writes: List<Write> = [
   Write { by: :tutor, path: "/people", body: `{"name":"hal","role":"student"}` },
   Write { by: :tutor, path: "/people/3/token", body: `{}` },
   Write { by: :tutor, path: "/students/2/leave", body: `{}` },
+  Write { by: :tutor, path: "/students/8/return", body: `{}` },
   Write {
     by: :tutor,
     path: "/projects",
@@ -53,12 +54,12 @@ const writes: List<Write> = [
 
 fn Write.send(self, client: TestClient) -> Reply { client.call(@method, @path, @body) }
 
-// Work 1 is a sketch that Ann is to critique, and work 2 is her draft.
+// Work 1 is a sketch that Ann is to critique, and work 2 is her draft. Student 8 has left.
 fn with_each_write(by: [Role] = Role.all, scene: fn(Write, User)) {
   chosen = writes.filter(write => by.has(write.by))
   write = chosen[each(0..chosen.size)]
   with_class(class => {
-    _ = (assign_to(ann, class.sketch([cy])), class.draft([ann]))
+    _ = (assign_to(ann, class.sketch([cy])), class.draft([ann]), leave(enroll("gus").id))
     scene(write, if write.by == :tutor { enroll("tess", "tutor") } else { class.students[0] })
   })
 }
@@ -105,6 +106,23 @@ test "no write is saved once its student has left, even if it was begun before" 
     )
 
     expect refusal(reply) == "403 has_left" and refusal(write.send(user.client)) == "403 has_left"
+    expect test_db.read_rows() == rows
+  })
+}
+
+test "no write is saved that was begun while its student was away, even if they're back by its turn" {
+  with_each_write(by: [:student], (write, user) => {
+    expect leave(user.id).status() == 200
+    (reply, rows) = tasks.all(
+      () => write.send(user.client.with_slow_body(2s)),
+      () => {
+        wait(1s)
+        expect come_back(user.id).status() == 200
+        test_db.read_rows()
+      },
+    )
+
+    expect refusal(reply) == "403 has_left"
     expect test_db.read_rows() == rows
   })
 }

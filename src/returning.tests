@@ -1,0 +1,71 @@
+// A student who has left comes back to the class.
+import server/scenarios
+import server/test_db
+import ./studio {
+  ann, assign_to, blue, bo, combine_teams, come_back, critic_ids, cy, di, ed, enroll, flo, green,
+  held_ids, leave, move_student, red, refusal, say, start_project, teams, tutor, with_class,
+}
+
+with scenarios
+
+test "any tutor seats a returning student in every project, even one that was made meanwhile" {
+  with_class(class => {
+    _ = (leave(ann), move_student(cy, red), start_project([[bo, cy, di], [ed], [flo]]))
+    reply = come_back(ann, enroll("tess", "tutor").client)
+    expect reply.json_at("projects.1")
+      == `{"project_id":2,"moved_students":[{"student_id":2,"from_team_id":null,"to_team_id":5}],`
+        + `"passed_drafts":[],"critiques":{"reassigned":[],"unrepaired_ids":[]}}`
+    expect teams() == [[bo, cy], [ann, di], [ed, flo]]
+    expect teams(project: 2) == [[bo, cy, di], [ann, ed], [flo]]
+
+    expect class.by(ann).get("/me").json_at("has_left") == "false"
+    expect class.by(ann).get("/works/{class.draft([ann], project: 2)}").int_at("team_id") == 5
+  })
+}
+
+test "only a student who has left can return" {
+  with_class(class => {
+    _ = leave(ann)
+    rows = test_db.read_rows()
+    for caller in [ann, bo] { expect come_back(ann, class.by(caller)).status() == 403 }
+    for id in [1, 999] { expect come_back(id).status() == 404 }
+    expect refusal(come_back(bo)) == "409 not_left"
+    expect test_db.read_rows() == rows
+  })
+}
+
+test "a shelved draft passes to the first contributor to return, and stays there in a tie" {
+  with_class(class => {
+    id = class.draft([ann, bo])
+    _ = (leave(ann), leave(bo), move_student(ed, green))
+    expect come_back(bo).json_at("projects.0.passed_drafts")
+      == `[{"work_id":1,"from_team_id":null,"to_team_id":3}]`
+    _ = move_student(ed, blue)
+    expect come_back(ann).json_at("projects.0.passed_drafts") == "[]"
+    expect teams() == [[ann, cy, di], [bo, ed, flo]] and class.submit(bo, id).status() == 204
+  })
+}
+
+test "a returning critic keeps what they still have, and doesn't take back what was handed on" {
+  with_class(class => {
+    _ = combine_teams(blue, red)
+    (first, second) = (class.sketch([ann]), class.sketch([ann]))
+    _ = (assign_to(cy, first), assign_to(cy, second), assign_to(di, second), leave(cy))
+    expect critic_ids() == [di, cy, di] and held_ids() == [2]
+
+    expect come_back(cy).json_at("projects.0.critiques") == `{"reassigned":[],"unrepaired_ids":[]}`
+    expect critic_ids() == [di, cy, di] and held_ids() == []
+    expect say(class.by(cy), "/critiques/2", "Too dark").status() == 201
+  })
+}
+
+test "an author's return puts their new teammate's critique on hold" {
+  with_class(class => {
+    _ = (combine_teams(green, red), combine_teams(blue, red))
+    id = class.sketch([ann])
+    _ = (leave(ann), assign_to(bo, id))
+    expect come_back(ann).json_at("projects.0.critiques")
+      == `{"reassigned":[],"unrepaired_ids":[1]}`
+    expect refusal(say(class.by(bo), "/critiques/1", "Perfect")) == "409 on_hold"
+  })
+}
