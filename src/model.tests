@@ -6,7 +6,7 @@ pub data Team is Json { id: Int, student_ids: List<Int> }
 
 pub data Work is Json {
   id: Int,
-  team_id: Int,
+  team_id: Int?,
   maker_ids: List<Int>,
   title: Text = "Pears",
   body: Text = "",
@@ -26,10 +26,16 @@ pub data Critique is Json {
 // Each list is oldest first, and so in order of id.
 pub data Project { id: Int, teams: List<Team>, works: List<Work>, critiques: List<Critique> }
 
+// Those who are in the class.
 pub fn Project.students(self) -> List<Int> { @teams.flat_map(team => team.student_ids).sorted() }
 
 pub fn Project.team_of(self, student: Int) -> Team {
   @teams.first_where(team => team.student_ids.has(student)) else panic("{student} has no team")
+}
+
+// It's none if they've left.
+pub fn Project.team_id_of(self, student: Int) -> Int? {
+  @teams.first_where(team => team.student_ids.has(student))?.id
 }
 
 pub fn Project.work(self, id: Int) -> edit Work {
@@ -37,11 +43,14 @@ pub fn Project.work(self, id: Int) -> edit Work {
 }
 
 pub fn Project.is_outsider(self, student: Int, work_id: Int) -> Bool {
-  not @work(work_id).maker_ids.any(maker => @team_of(student).student_ids.has(maker))
+  @students().has(student)
+    and not @work(work_id).maker_ids.any(maker => @team_of(student).student_ids.has(maker))
 }
 
-pub fn Project.count_on(self, team_id: Int, students: [Int]) -> Int {
-  students.count(student => @team_of(student).id == team_id)
+pub fn Project.count_on(self, team_id: Int?, students: [Int]) -> Int {
+  students.count(
+    student => @teams.any(team => team.id == team_id and team.student_ids.has(student))
+  )
 }
 
 pub fn Project.critics_of(self, work_id: Int) -> List<Int> {
@@ -68,6 +77,7 @@ pub fn Project.works_seen_by(self, student: Int) -> List<Work> {
 
 // The status that refuses this student any change to the work, if one does.
 pub fn Project.refusal_to_change(self, student: Int, work: Work) -> Int? {
+  if not @students().has(student) { return 403 }
   if not @can_see(student, work) { return 404 }
   if work.submitted_at is not none { return 409 }
   if @team_of(student).id != work.team_id { 403 } else { none }
@@ -95,6 +105,11 @@ pub fn Project.seat(edit self, student: Int, team_id: Int) {
     if team.id == team_id { team.student_ids = (team.student_ids + [student]).sorted() }
   }
 
+  @teams.retain(team => not team.student_ids.is_empty())
+}
+
+pub fn Project.unseat(edit self, student: Int) {
+  for edit team in @teams { team.student_ids.retain(other => other != student) }
   @teams.retain(team => not team.student_ids.is_empty())
 }
 
@@ -134,22 +149,23 @@ pub fn Project.repair(edit self) {
 // Passes the drafts and repairs the critiques, once the students have moved.
 pub fn Project.settle(edit self, before: Project) {
   for draft in before.works.filter(work => work.submitted_at is none) {
-    holders = draft.maker_ids.filter(maker => before.team_of(maker).id == draft.team_id)
+    in_class = draft.maker_ids.filter(maker => @students().has(maker))
+    holders = in_class.filter(maker => before.count_on(draft.team_id, [maker]) == 1)
     var best = @teams.map(team => team.id)
-    for students in [draft.maker_ids, holders] {
+    for students in [in_class, holders] {
       most = best.map(team => @count_on(team, students)).max()
       best.retain(team => @count_on(team, students) == most)
-      if best.has(draft.team_id) { best = [draft.team_id] }
+      if draft.team_id is some(held_by) and best.has(held_by) { best = [held_by] }
     }
 
-    @work(draft.id).team_id = best[0]
+    @work(draft.id).team_id = if in_class.is_empty() { none } else { best[0] }
   }
 
   @repair()
 }
 
-data MovedStudent { student_id: Int, from_team_id: Int, to_team_id: Int }
-data PassedDraft { work_id: Int, from_team_id: Int, to_team_id: Int }
+data MovedStudent { student_id: Int, from_team_id: Int?, to_team_id: Int? }
+data PassedDraft { work_id: Int, from_team_id: Int?, to_team_id: Int? }
 pub data Reassigned { critique_id: Int, from_critic_id: Int, to_critic_id: Int }
 pub data Repairs is Json { reassigned: List<Reassigned> = [], unrepaired_ids: List<Int> = [] }
 
@@ -159,11 +175,11 @@ pub data Report is Json {
   critiques: Repairs = Repairs {},
 }
 
-// What a regrouping should reply.
+// What a regrouping should reply, and a leaving or a return should say of this project.
 pub fn report(before: Project, after: Project) -> Report {
   var changes = Report {}
-  for student_id in before.students() {
-    (from_team_id, to_team_id) = (before.team_of(student_id).id, after.team_of(student_id).id)
+  for student_id in Set.of(before.students() + after.students()) {
+    (from_team_id, to_team_id) = (before.team_id_of(student_id), after.team_id_of(student_id))
     if from_team_id != to_team_id {
       changes.moved_students.push(MovedStudent { student_id, from_team_id, to_team_id })
     }

@@ -22,8 +22,10 @@ fn items<T: Json + Owned>(page: Reply) -> List<T> { json.decode<List<T>>(page.js
 // ## The rules
 // These don't ask the model what should have happened, in case it shares a mistake with the server.
 
-fn check_rules(before: Project, after: Project, class: Class) {
-  expect after.students() == class.students.map(student => student.id)
+// `away` has the students who have left.
+fn check_rules(before: Project, after: Project, class: Class, away: [Int] = []) {
+  expect after.students()
+    == class.students.map(student => student.id).filter(id => not away.has(id))
 
   for work in before.works {
     now = after.work(work.id)
@@ -32,6 +34,7 @@ fn check_rules(before: Project, after: Project, class: Class) {
   }
 
   for draft in after.works.filter(work => work.submitted_at is none) {
+    expect (draft.team_id is none) == draft.maker_ids.all(maker => away.has(maker))
     held = after.count_on(draft.team_id, draft.maker_ids)
     for team in after.teams { expect after.count_on(team.id, draft.maker_ids) <= held }
   }
@@ -45,7 +48,11 @@ fn check_rules(before: Project, after: Project, class: Class) {
     }
   }
 
-  for critique in after.critiques {
+  for at, critique in after.critiques {
+    if away.has(critique.critic_id) {
+      expect before.critiques.get(at)?.critic_id == critique.critic_id
+    }
+
     // After any step, a critique is only on hold if nobody could take it over.
     if after.is_invalid(critique) { expect after.eligible_critics(critique.work_id).is_empty() }
     expect not after.work(critique.work_id).maker_ids.has(critique.critic_id)
@@ -61,7 +68,7 @@ fn check_credit_is_earned(before: Project, after: Project) {
   }
 }
 
-// This holds as well, of a project that has just been regrouped.
+// This holds as well, of a project that has just been regrouped, left or returned to.
 fn check_regrouping(before: Project, after: Project) {
   for work in before.works {
     now = after.work(work.id)
@@ -87,6 +94,8 @@ type Step =
   | praise_work
   | praise_student
   | enroll
+  | leave
+  | come_back
 
 // Person 1 is the tutor.
 data Note is Json {
@@ -101,13 +110,17 @@ data Term {
   class: Class,
   dice: random.Rng,  // It chooses whom and what each step is about.
   projects: List<Project>,
+  away: List<Int> = [],
 
-  // Each student's feedback, and the teams that they've been on in each project.
+  // Each student's feedback, and the teams that they've been on in each project. A none is a time
+  // when they were away.
   told: Map<Int, List<Note>> = Map(),
-  team_ids: Map<(Int, Int), List<Int>> = Map(),
+  team_ids: Map<(Int, Int), List<Int?>> = Map(),
 }
 
 fn Term.pick<T: Copy>(edit self, choices: [T]) -> T { choices[@dice.below(choices.size)] }
+
+fn Term.everyone(self) -> List<Int> { @class.students.map(student => student.id) }
 
 fn Term.pick_some(edit self, students: [Int], at_least: Int = 1) -> List<Int> {
   var shuffled = copy students
@@ -124,7 +137,7 @@ fn Term.pick_work(edit self, project: Project, is_submitted: Bool = false) -> Wo
 // So is a student on the work's team.
 fn Term.pick_student(edit self, project: Project, work: Work) -> Int {
   on_team = project.students().filter(student => project.team_of(student).id == work.team_id)
-  @pick(on_team.repeat(6) + project.students())
+  @pick(on_team.repeat(6) + @everyone())
 }
 
 fn Term.tell(edit self, students: [Int], note: Note, reply: Reply) {
@@ -142,8 +155,9 @@ fn is_done(reply: Reply, status: Int, is_allowed: Bool) -> Bool {
 
 fn Term.move(edit self, edit project: Project) {
   before = copy project
-  (student, team) = (@pick(project.students()), @pick(project.teams))
+  (student, team) = (@pick(@everyone()), @pick(project.teams))
   reply = studio.move_student(student, team.id, project.id)
+  if not is_done(reply, 200, not @away.has(student)) { return }
   project.seat(student, team.id)
   settle(before, edit project, reply)
 }
@@ -217,7 +231,7 @@ fn Term.credit(edit self, edit project: Project) {
   work = @pick_work(project)
   (student, helper) = (@pick_student(project, work), @pick_student(project, work))
   status = project.refusal_as_maker(student, work)
-    else if project.team_of(helper).id == work.team_id { 204 } else { 409 }
+    else if project.team_id_of(helper) == work.team_id { 204 } else { 409 }
 
   expect @class.credit(student, work.id, helper).status() == status
   if status == 204 { project.work(work.id).credit(helper) }
@@ -242,7 +256,7 @@ fn Term.mark(edit self, edit project: Project) {
 // Half of the time, the tutor names the critic.
 fn Term.assign(edit self, edit project: Project) {
   work = @pick_work(project, is_submitted: true)
-  named = @pick([some(@pick(project.students())), none])
+  named = @pick([some(@pick(@everyone())), none])
   reply = if named is some(student) {
     assign_to(student, work.id)
   } else {
@@ -262,6 +276,11 @@ fn Term.assign(edit self, edit project: Project) {
 fn Term.write_critique(edit self, edit project: Project, text: Str) {
   edit critique = project.critiques[@dice.below(project.critiques.size)]
   reply = say(@class.by(critique.critic_id), "/critiques/{critique.id}", text)
+  if @away.has(critique.critic_id) {
+    expect studio.refusal(reply) == "403 has_left"
+    return
+  }
+
   if not is_done(reply, 201, not critique.is_written and not critique.is_on_hold) {
     expect reply.text_at("code") == if critique.is_written { "written" } else { "on_hold" }
     return
@@ -292,9 +311,9 @@ fn Term.new(class: Class, seed: Int) -> Term {
 
 fn Term.note_teams(edit self) {
   for project in @projects {
-    for student in project.students() {
+    for student in @everyone() {
       edit team_ids = @team_ids.get_or_insert((student, project.id), [])
-      team_ids.push(project.team_of(student).id)
+      team_ids.push(project.team_id_of(student))
       team_ids.dedup()
     }
   }
@@ -303,18 +322,22 @@ fn Term.note_teams(edit self) {
 // Every project is checked after each step, since a step in one mustn't disturb another.
 fn Term.play(edit self, step: Step, label: Str) {
   before = copy @projects
-  if step is :enroll {
-    @enroll(label)
-  } else {
-    at = @dice.below(@projects.size)
-    var project = copy @projects[at]
-    @play_in(edit project, step, label)
-    @projects[at] = project
+  match step {
+    :enroll => @enroll(label)
+    :leave => @leave()
+    :come_back => @come_back()
+    else => {
+      at = @dice.below(@projects.size)
+      var project = copy @projects[at]
+      @play_in(edit project, step, label)
+      @projects[at] = project
+    }
   }
 
   for at, was in before {
     seen = look(was.id)
-    check_rules(was, seen, @class)
+    check_rules(was, seen, @class, @away)
+    if step is :leave | :come_back { check_regrouping(was, seen) }
     if step is not :credit { check_credit_is_earned(was, seen) }
     expect seen == @projects[at]
   }
@@ -335,6 +358,36 @@ fn Term.enroll(edit self, name: Str) {
 
   expect json.decode<Repairs>(reply.json_at("critiques")) == repairs
   @class.students.push(student)
+}
+
+fn Term.leave(edit self) {
+  student = @pick(@everyone())
+  reply = studio.leave(student)
+  if not is_done(reply, 200, not @away.has(student) and @everyone().size - @away.size > 1) {
+    return
+  }
+
+  @away.push(student)
+  @settle_all(reply, project => project.unseat(student))
+}
+
+fn Term.come_back(edit self) {
+  student = @pick(@away.repeat(2) + @everyone())
+  reply = studio.come_back(student)
+  if not is_done(reply, 200, @away.has(student)) { return }
+  @away.retain(other => other != student)
+  @settle_all(reply, project => project.seat(student, project.smallest_team()))
+}
+
+fn Term.settle_all(edit self, reply: Reply, reseat: fn(edit Project)) {
+  expect reply.int_at("projects.size") == @projects.size
+  for at, edit project in @projects {
+    before = copy project
+    reseat(edit project)
+    project.settle(before)
+    expect reply.int_at("projects.{at}.project_id") == project.id
+    expect json.decode<Report>(reply.json_at("projects.{at}")) == model.report(before, project)
+  }
 }
 
 fn Term.play_in(edit self, edit project: Project, step: Step, label: Str) {
@@ -359,10 +412,10 @@ fn Term.play_in(edit self, edit project: Project, step: Step, label: Str) {
       @praise("/works/{work.id}", work.maker_ids, Note { text: label, work_id: work.id })
     }
     :praise_student => {
-      student = @pick(project.students())
+      student = @pick(@everyone())
       @praise("/students/{student}", [student], Note { text: label })
     }
-    :enroll => panic("it isn't in one project")
+    :enroll | :leave | :come_back => panic("it isn't in one project")
   }
 }
 
@@ -379,11 +432,17 @@ fn Term.check_students(self) {
 
     stays = json.decode<List<Stay>>(portfolio.json_at("teams"))
     expect stays.map(stay => stay.team_id)
-      == @projects.flat_map(project => @team_ids[(id, project.id)])
+      == @projects.flat_map(project => @team_ids[(id, project.id)].filter_map(team => team))
     expect stays.filter(stay => stay.left_at is none).map(stay => stay.team_id)
-      == @projects.map(project => project.team_of(id).id)
+      == @projects.filter_map(project => project.team_id_of(id))
 
+    expect client.get("/me").json_at("has_left") == "{@away.has(id)}"
     for project in @projects {
+      if @away.has(id) {
+        expect studio.refusal(client.get("/projects/{project.id}/works")) == "403 has_left"
+        continue
+      }
+
       expect items<Work>(client.get("/projects/{project.id}/works")) == project.works_seen_by(id)
       expect items<Critique>(client.get("/projects/{project.id}/critiques"))
         == project.critiques.filter(critique => critique.critic_id == id)
@@ -460,7 +519,7 @@ fn Term.events(self, before: Project, after: Project, edit passed: Set<Int>) -> 
 }
 
 // If a change to the steps keeps these from reaching an event, choose other seeds.
-test "the rules hold through a long term, which has every rare event" {
+test "the rules hold through a long term in which nobody leaves, which has every rare event" {
   set_time_limit(5m)
   seed = each(2, 18, 24)
   with_class(class => {
@@ -469,7 +528,7 @@ test "the rules hold through a long term, which has every rare event" {
     var term = Term(class, seed), passed = Set<Int>(), reached = Set<Event>()
     for at in 0..200 {
       before = copy term.projects
-      term.play(term.pick(Step.all), "step {at}")
+      term.play(term.pick(Step.all.filter(step => step is not (:leave | :come_back))), "step {at}")
       for n, was in before {
         reached.extend(term.events(was, term.projects[n], edit passed))
       }
@@ -477,6 +536,66 @@ test "the rules hold through a long term, which has every rare event" {
 
     term.check_students()
     expect Event.all.filter(event => not reached.has(event)) == []
+  })
+}
+
+// The rarer turns of a leaving or a return.
+type Upheaval =
+  | draft_shelved
+  | draft_taken_off_the_shelf
+  | draft_passed_at_leaving
+  | draft_passed_at_return
+  | critique_left_with_leaver
+  | critique_kept_at_return
+  | critique_passed_at_leaving
+  | critique_passed_at_return
+
+fn upheavals(before: Project, after: Project) -> List<Upheaval> {
+  is_leaving = after.students().size < before.students().size
+  var events = List<Upheaval>()
+  for was in before.works {
+    now = after.work(was.id)
+    if now.team_id == was.team_id { continue }
+    events.push(match (was.team_id, now.team_id) {
+      (_, none) => :draft_shelved
+      (none, _) => :draft_taken_off_the_shelf
+      else => if is_leaving { :draft_passed_at_leaving } else { :draft_passed_at_return }
+    })
+  }
+
+  for at, was in before.critiques {
+    now = after.critiques[at]
+    if now.critic_id != was.critic_id {
+      events.push(if is_leaving { :critique_passed_at_leaving } else { :critique_passed_at_return })
+    } else if now.is_on_hold and not after.students().has(now.critic_id) {
+      events.push(:critique_left_with_leaver)
+    } else if was.is_on_hold and not now.is_on_hold and not before.students().has(now.critic_id) {
+      events.push(:critique_kept_at_return)
+    }
+  }
+
+  events
+}
+
+// Nobody joins, so that the class stays small enough to run short of critics. Few seeds reach every
+// turn, so a change to the steps may call for others.
+test "the rules hold through a long term of leavings and returns, which has every rare turn of those" {
+  set_time_limit(5m)
+  seed = each(33, 115)
+  steps = Step.all.filter(step => step is not :enroll) + [Step.leave, Step.come_back]
+  with_class(class => {
+    reach_midterm(class)
+    add_second_project(class)
+    var term = Term(class, seed), reached = Set<Upheaval>()
+    for at in 0..200 {
+      (before, step) = (copy term.projects, term.pick(steps))
+      term.play(step, "step {at}")
+      if step is not (:leave | :come_back) { continue }
+      for n, was in before { reached.extend(upheavals(was, term.projects[n])) }
+    }
+
+    term.check_students()
+    expect Upheaval.all.filter(event => not reached.has(event)) == []
   })
 }
 
