@@ -1,5 +1,6 @@
 #!/usr/bin/env python3
-"""A class works, and two tutors regroup it, all at once and through two copies of the server."""
+"""A class works, two tutors regroup it, and a student comes and goes, all at once and through two
+copies of the server."""
 import random
 from concurrent.futures import ThreadPoolExecutor
 
@@ -35,14 +36,28 @@ def regroup(server, students, seed):
         attempt(server, "POST", "/projects/1/move", move)
 
 
+def come_and_go(servers, student, token):
+    """Each copy of the server has to know at once what the other has recorded."""
+    for _ in range(ROUNDS):
+        draft = servers[0].ok("POST", "/projects/1/works", {"title": "Figs"}, token)["id"]
+        servers[1].ok("POST", f"/students/{student}/leave", {})
+        assert servers[0].ok("GET", f"/works/{draft}")["team_id"] is None
+        assert servers[0].call("GET", "/projects/1", token=token)[1]["code"] == "has_left"
+        refusal = servers[0].call("POST", "/projects/1/works", {"title": "Figs"}, token)
+        assert refusal[1]["code"] == "has_left", refusal
+        servers[1].ok("POST", f"/students/{student}/return", {})
+
+
 with serve() as first, serve(1) as second:
     servers = [first, second]
     students = [first.enroll(f"Student {n}") for n in range(STUDENTS)]
     tokens = {student: first.token_for(student) for student in students}
     teams = [{"name": f"Team {n}", "student_ids": students[n::TEAMS]} for n in range(TEAMS)]
     first.ok("POST", "/projects", {"name": "Still life", "teams": teams})
+    wanderer = first.enroll("Wanderer")
 
-    with ThreadPoolExecutor(STUDENTS + len(servers)) as pool:
+    with ThreadPoolExecutor(STUDENTS + len(servers) + 1) as pool:
+        wandering = pool.submit(come_and_go, servers, wanderer, first.token_for(wanderer))
         tutors = [pool.submit(regroup, server, students, seed) for seed, server in enumerate(servers)]
         working = {
             student: pool.submit(work, servers[student % 2], student, tokens[student])
@@ -50,17 +65,18 @@ with serve() as first, serve(1) as second:
         }
     for tutor in tutors:
         tutor.result()
+    wandering.result()
 
     teams = second.ok("GET", "/projects/1")["teams"]
     seats = [(student, team["id"]) for team in teams for student in team["student_ids"]]
-    assert sorted(student for student, _ in seats) == students
+    assert sorted(student for student, _ in seats) == students + [wanderer]
     team_of = dict(seats)
 
     works = {found["id"]: found for found in second.list_all("/projects/1/works")}
     for student, result in working.items():
         for submitted in result.result():
             assert (works[submitted]["maker_ids"], works[submitted]["mark"]) == ([student], student)
-    assert len(works) == STUDENTS * ROUNDS
+    assert len(works) == (STUDENTS + 1) * ROUNDS
     for found in works.values():
         assert found["submitted_at"] or found["team_id"] == team_of[found["maker_ids"][0]]
     for critique in second.list_all("/projects/1/critiques"):

@@ -1,5 +1,5 @@
 #!/usr/bin/env python3
-"""Regroups and joins projects that are at every quota, in ways that touch all of their drafts and critiques."""
+"""Regroups, joins and leaves projects that are at every quota, in ways that touch all of their drafts and critiques."""
 import os
 import subprocess
 import time
@@ -116,6 +116,31 @@ def check_quota_of_one_student(server, students, token):
     timed(server, "POST", f"/teams/{teams[0]}/feedback", {"text": "🎨" * 4000})
 
 
+def check_leaving(server, students):
+    """The last student to join has a critique of every work in the first projects, and wrote one."""
+    left = timed(server, "POST", f"/students/{students[-1]}/leave", {})["projects"]
+    assert [report["project_id"] for report in left] == list(range(1, PROJECTS + 4))
+    held = sum(len(report["critiques"]["unrepaired_ids"]) for report in left[:PROJECTS])
+    assert held == WORKS * (CRITIQUES - 1) * PROJECTS - 1
+
+    refusal = server.call("POST", "/people", {"name": "One more", "role": "student"})
+    assert refusal[1]["code"] == "class_full", refusal
+
+    returned = timed(server, "POST", f"/students/{students[-1]}/return", {})["projects"]
+    for report in returned[:PROJECTS]:
+        assert len(report["critiques"]["unrepaired_ids"]) == WORKS * (CRITIQUES - 2)
+
+
+def check_shelving(server, students, token):
+    project, (home, _) = start_project(server, [students[:1], students[1:]])
+    fill_with_drafts(project, home, students[:1])
+    shelved = timed(server, "POST", f"/students/{students[0]}/leave", {})["projects"][-1]
+    assert [draft["to_team_id"] for draft in shelved["passed_drafts"]] == [None] * WORKS
+    timed(server, "GET", f"/students/{students[0]}/portfolio", token=token)
+    passed = timed(server, "POST", f"/students/{students[0]}/return", {})["projects"][-1]
+    assert [draft["from_team_id"] for draft in passed["passed_drafts"]] == [None] * WORKS
+
+
 with serve() as server:
     students = [server.enroll(f"Student {n}") for n in range(STUDENTS - 1)]
     students.append(check_last_to_join(server, students))
@@ -126,3 +151,5 @@ with serve() as server:
     check_drafts(server, students, token)
     check_critiques(server, students, token)
     check_quota_of_one_student(server, students, token)
+    check_leaving(server, students)
+    check_shelving(server, students, token)
