@@ -7,6 +7,10 @@ One that nobody could take over is on hold, and can't be written, until a regrou
 puts that right. Submitted work keeps its authors and its mark, and each student has a portfolio from
 all their teams.
 
+A tutor can also record that a student has left the class, and later that they've returned. Meanwhile
+they're on no team, their critiques are handed on, and they can only read their portfolio. A draft
+with no contributor in the class is shelved until one returns.
+
 ## Running it
 
 Postgres 14 or later has to be installed. This builds the server, and runs it on a development
@@ -43,15 +47,20 @@ another shell, on a new database:
 Earlier builds let any tutor add tutors and get anyone's token, and those tokens still work. So after
 an upgrade, the admin should check the class list, and replace each tutor's token, even person 1's.
 
+Builds from before students could leave won't start once this one has migrated the database. Stop any
+that are still running before you record a leaving, since they'd still let that student in.
+
 ## Routes
 
 Send a bearer token, and JSON. A `?` marks an optional field.
 
 | Route | Who | Body, or what it shows |
 |-|-|-|
-| `GET /me`, `GET /people` | Anyone in the class | The caller, and the class list |
+| `GET /me` | Anyone, even if they've left | The caller, with `has_left` |
+| `GET /people` | Anyone in the class | The class list, with `has_left` for each person |
 | `POST /people` | Tutor. Only the admin adds a tutor | `name`, `role` (`student` or `tutor`) |
 | `POST /people/:id/token` | Tutor. Only the admin gets another tutor's | A new token, which ends their last one. It doesn't end `ADMIN_TOKEN` |
+| `POST /students/:id/leave`, `/students/:id/return` | Tutor | `{}` |
 | `POST /projects` | Tutor | `name`, `teams: [{name, student_ids}]` |
 | `GET /projects`, `GET /projects/:id` | Anyone in the class | The projects, and one with its teams |
 | `POST /projects/:id/move` | Tutor | `student_id`, `team_id` |
@@ -68,7 +77,7 @@ Send a bearer token, and JSON. A `?` marks an optional field.
 | `GET /projects/:id/critiques` | Anyone in the class | A student's own assignments, or all for a tutor, each with `is_written` and `is_on_hold` |
 | `POST /critiques/:id/feedback` | Its critic | Writes the critique: `text`. If it's on hold, that's 409 `on_hold` |
 | `POST /works/:id/feedback`, `/teams/:id/feedback`, `/students/:id/feedback` | Tutor | `text` |
-| `GET /students/:id/portfolio` | That student, or a tutor | Their teams, and the first page of their works and feedback |
+| `GET /students/:id/portfolio` | That student, even if they've left, or a tutor | Their teams, and the first page of their works and feedback |
 | `GET /students/:id/works`, `/students/:id/feedback` | The same | More pages of those |
 | `GET /healthz` | Public | Whether the server is up |
 
@@ -76,49 +85,58 @@ Send a bearer token, and JSON. A `?` marks an optional field.
   were `reassigned` and the `unrepaired_ids` of any that nobody could take over. Those are on hold.
 - `POST /people` replies with the `id`, and with `critiques` as a regrouping does. A student's joining
   repairs every project, oldest first. For a tutor, both lists are empty.
+- A leaving or a return replies with `projects`, oldest first. Each has its `project_id` and what a
+  regrouping replies, with null for no team. It can get 409 `has_left`, `not_left` or `last_student`.
+- A student who has left gets 403 `has_left` for whatever else a student could do.
+- A shelved draft's `team_id` and `team_name` are null.
 - A tutor who tries what only the admin may gets 403 `admin_only`.
 - A list has up to 100 `items`. If it has a `next`, pass that as `?after=` for more.
 - A refusal has an `error`, and a `code` if a rule refused it. A write that's sent again within a day
   with the same `Idempotency-Key` header gets the first reply, apart from one for a token. If that
   was over 1 MiB, it gets 409 `already_done`.
-- The quotas are 500 students, 2,000 works in a project, of which a student can start 100, and 5
-  critiques of a work. A name or a title has up to 100 characters, and any other text 4,000.
+- The quotas are 500 students, counting those who have left, 2,000 works in a project, of which a
+  student can start 100, and 5 critiques of a work. A name or a title has up to 100 characters, and
+  any other text 4,000.
 - Writes run one at a time. At those quotas, a regrouping holds up the others for up to about 3 s. A
   joining can take that long for each project, though 0.1 to 0.5 s is more usual for a full one. There's
   no quota of projects, but a request ends after 30 s. So a student could join 40 full projects with
-  8,000 critiques on hold in each, but not 70.
+  8,000 critiques on hold in each, but not 70. The same limit applies to a leaving or a return,
+  which took 11 s to hand on 2,000 critiques in each of 40 full projects.
 - There's no rate limit, since students are known by name and a tutor can replace their token.
 
 NOTES.md has the rules, and what was decided where the spec is silent.
 
 ## What's proved, checked and tested
 
-**Proved,** for every input, of the functions that the routes call to work out a regrouping:
+**Proved,** for every input, of the functions that the routes call to work out a regrouping. A leaving or
+a return uses the same ones for drafts and critiques:
 - A move, a dissolve, a combine or a split is refused exactly when it makes no sense, as when a team
   has ended, a student is named twice or isn't on the team, or a split would leave a side empty.
 - Otherwise the same students have seats, each on one team. A move, a combine or a split moves
   exactly the students that it should. A dissolve sends each student that the tutor named where the
   tutor said, sends the rest to other existing teams, and moves nobody else.
-- A draft goes to a team that has one of its contributors, and no team has more of them. It only
-  leaves its team for one that has more.
-- A repair leaves valid and written critiques alone, and drops none. A new critic is never an author,
-  an author's teammate, or that work's critic already. An invalid critique is only left if nobody can
-  take it over then. A student's joining uses the same repair.
+- A draft is shelved exactly when none of its contributors has a seat. Otherwise it goes to a team
+  that has one of them, and no team has more. It only passes between teams to one that has more.
+- A repair leaves valid and written critiques alone, and drops none. A new critic has a seat, and is
+  never an author, an author's teammate, or that work's critic already. An invalid critique is only
+  left if nobody can take it over then. A student's joining uses the same repair.
 
 Those proofs stop at the SQL. Giving the functions the right rows, and a split a new team, and saving
-their answers, are only tested. That a draft has a contributor with a seat is checked on every call.
+their answers, are only tested. So is working out the seats before and after a leaving or a return.
 
-**Proved** of the two functions that give write access to the class list: they refuse exactly when
-someone other than person 1 would add a tutor, or replace another tutor's token. Knowing who is calling
-and whose token it is, and keeping the write to that row, are only tested.
+**Proved** of the two functions that give access to add a person or replace a token: they refuse
+exactly when someone other than person 1 would add a tutor, or replace another tutor's token. Knowing
+who is calling and whose token it is, and keeping the write to that row, are only tested. So is keeping
+the only other write to the class list, for a leaving or a return, to a student's row.
 
 **Proved of every route,** including any that's added: it only writes in a transaction that has taken
 a lock, and has then checked the caller's token again. That doesn't cover migrations, or the library's
 own writes. It's only tested that all writes take the same lock, that they take it before they read
-the class's data, and that the check refuses a token that has been replaced.
+the class's data, and that the check refuses a token that has been replaced, or whose student has left.
 
 **Checked by the database** at each commit:
-- Every student has exactly one team in each project.
+- Every student in the class has exactly one team in each project, and one who has left has none.
+- Nobody who has left is given a critique, or has one marked as written.
 - A submitted work and its authors never change, and its mark isn't deleted or moved to another work.
 - No critic made the work, no critique is deleted, and a written one keeps its critic.
 - A new critique's writer isn't on a team with any of the work's authors.
@@ -129,16 +147,18 @@ The database doesn't stop a mark from being changed, or a valid critique from be
 the build fails if any module but the one for marking asks for write access to marks.
 
 **Only tested:**
-- How ties are broken, which team a late student or an unnamed member of a dissolved one goes to,
-  which eligible critic is chosen, what a regrouping reports, and what a portfolio has. Generated
-  terms of up to 200 steps, with two projects and late students, are compared with a plain model.
-- Which critiques are shown on hold and refused with `on_hold`, and that a joining repairs and reports
-  every project. The generated terms cover those too.
-- Who may see or do what, on every route, and who is credited for a draft.
+- How ties are broken, which team a late or returning student or an unnamed member of a dissolved one
+  goes to, which eligible critic is chosen, what a regrouping reports, and what a portfolio has.
+  Generated terms of up to 200 steps, with two projects and students who join, leave and return, are
+  compared with a plain model.
+- Which critiques are shown on hold and refused with `on_hold`, and that a joining, a leaving or a
+  return repairs and reports every project. The generated terms cover those too.
+- Who may see or do what, on every route, including what a student who has left is refused.
+- Who is credited for a draft, and that the last student can't leave.
 - That the times in a portfolio are in the order in which things were saved.
 - That a student's replies don't depend on a classmate's marks or feedback. One scene is played with
   and without them, and the replies are compared byte for byte. That leaves out timing, and one thing
   that does depend on them: a written critique is never passed to another student. Works and
   critiques are numbered in order, so a student can tell about how many there are.
-- Calls that race, crashes during a regrouping or a joining, thousands of generated requests, a busy
-  class on two servers, and the largest project.
+- Calls that race, crashes during a regrouping, a joining, a leaving or a return, thousands of
+  generated requests, a busy class on two servers, and the largest project.
