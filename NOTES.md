@@ -21,6 +21,8 @@ There are none.
     send is saved.
 12. Leaving and returning never change the authors or mark of submitted work, or drop a work or
     feedback from anyone's portfolio.
+13. A tutor's credit never changes submitted work, and never takes away anyone's credit.
+14. As a student, I can only credit a teammate, on a draft that I helped make and that my team holds.
 
 ## Other rules
 - A server holds one class. Every tutor manages every project, and every student who is in the class
@@ -47,15 +49,19 @@ There are none.
   to the smallest team, or the oldest of those.
 - A work is a title and a text, which can hold links. The server keeps no pictures.
 - Works and critiques are numbered in order, though that shows about how many there are.
-- A draft's contributors are whoever started it, edited it, or was credited by a contributor on the
-  same team. Credit is never taken away. Only the team that holds a draft can change it.
+- A draft's contributors are whoever started it, edited it, or was credited by a tutor or by a
+  contributor on the same team. Credit is never taken away. Only the team that holds a draft can edit it.
+- Any tutor may credit any student who is in the class, on any draft, even a shelved one. It keeps its
+  title, body and version. Crediting a contributor again changes nothing, and is refused if they've left.
+- A tutor's credit places that draft again, as rule 5 needs. So it passes to the student's team if that
+  now has more of its contributors than the team that held it. The reply doesn't say so.
 - Saving a draft with the same title and body isn't an edit. It earns no credit, and keeps the version.
 - A team holds "most of" a draft's contributors if it has at least as many as any other team.
 - If teams tie for a draft, it stays with its team if that's one of them. Otherwise it follows the
   most contributors from that team, and then goes to the oldest team.
 - Each regrouping, leaving or return places drafts again. A shelved draft has no team, nobody can
-  change it, and only its makers and tutors see it. It passes to the team of the first contributor to
-  return.
+  edit it, and only its makers and tutors see it. It passes to the team of the first contributor to
+  return, or of a student whom a tutor credits on it.
 - Any contributor on the team that holds a draft can submit it. It then keeps that team's name, and
   can't be edited.
 - A work has one mark, from 0 to 100, which a tutor can correct. Only its authors and tutors see it.
