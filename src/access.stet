@@ -7,7 +7,7 @@ import keys
 import sql { Everyone, Row, Rows, Writable }
 import server/auth
 import server/db { Tx }
-import server/http { SignedIn, Staff }
+import server/http { MaybeStaff, SignedIn, Staff }
 import server/owned
 import server/tables
 import server/verbs { NoDatabase }
@@ -74,6 +74,20 @@ pub Student is verbs.Caller<Bearer> {
     if by.role != Int(Role.student) { fail error.forbidden("only a student can do that") }
     take_turn(edit tx, by.id)
     Student { id: by.id.person_id }
+  }
+}
+
+// For a route that does one thing for a tutor and another for a student. Each is admitted as usual.
+pub type TutorOrStudent = tutor(Tutor) | student(Student)
+
+pub TutorOrStudent is verbs.Caller<Bearer> {
+  checks = ["in the class"]
+
+  fn enter(by: MaybeStaff<Bearer>, request: http.Request) { Student.enter(by.caller, request) }
+
+  fn admit(take by: MaybeStaff<Bearer>, _given: (), edit tx: Tx) -> TutorOrStudent {
+    if by.staff is some(staff) { return :tutor(Tutor.admit(staff, (), edit tx)) }
+    :student(Student.admit(by.caller, (), edit tx))
   }
 }
 
@@ -298,6 +312,11 @@ pub fn makers() -> Rows<Makers> { Makers.rows().read_only() }
 
 pub fn makers_of_team_drafts(student: Student) -> Writable<Makers, Everyone> {
   Makers.rows().restrict_to("work_id in (select work.id from {team_drafts(student)})")
+}
+
+pub fn makers_of_drafts(_: Tutor) -> Writable<Makers, Everyone> {
+  Makers.rows()
+    .restrict_to("work_id in (select work.id from {Works.rows()} where submitted_at is null)")
 }
 
 // ## Marks

@@ -2,11 +2,11 @@
 import error
 import format { Flat }
 import json { Json }
-import sql { Row }
+import sql { Everyone, Row, Writable }
 import server/db { Tx }
 import server/http
 import server/verbs { Verbs }
-import ./access { Bearer, Tutor }
+import ./access { Bearer, Tutor, Works }
 import ./critics { Critique, Submission }
 import ./critiques
 import ./custody { Draft }
@@ -153,11 +153,24 @@ fn pass_drafts(
   before: Seats,
   after: Seats,
 ) -> List<PassedDraft> {
-  rows = access.drafts_to_pass(tutor)
+  place(edit tx, access.drafts_to_pass(tutor).where("project_id = {id}"), before, after)
+}
+
+// For a draft that has gained a maker, who may be on another team.
+pub fn place_draft(tutor: Tutor, edit tx: Tx, id: WorkId, seats: Seats) {
+  _ = place(edit tx, access.drafts_to_pass(tutor).where("id = {id}"), seats, seats)
+}
+
+fn place(
+  edit tx: Tx,
+  rows: Writable<Works, Everyone>,
+  before: Seats,
+  after: Seats,
+) -> List<PassedDraft> {
   drafts = tx.all<Draft>("""
     select id, team_id,
       array(select student_id from {access.makers()} where work_id = work.id) as maker_ids
-    from {rows} where project_id = {id} order by id
+    from {rows} order by id
     """)
 
   var passed = List<PassedDraft>()

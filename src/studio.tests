@@ -95,8 +95,12 @@ pub fn Class.draft(self, teammates: [Int], project: Int = 1) -> Int {
   id
 }
 
+pub fn credit(work: Int, student: Int, caller: TestClient = tutor()) -> Reply {
+  caller.post("/works/{work}/makers", json.object().put("student_id", student).finish())
+}
+
 pub fn Class.credit(self, caller: Int, work: Int, student: Int) -> Reply {
-  @by(caller).post("/works/{work}/makers", json.object().put("student_id", student).finish())
+  credit(work, student, @by(caller))
 }
 
 pub fn makers(work: Int) -> List<Int> {

@@ -7,10 +7,11 @@ import server/db { Page, Tx }
 import server/http { Created }
 import server/row
 import server/verbs { Verbs }
-import ./access { Bearer, Member, Student, Tutor, Usage }
+import ./access { Bearer, Member, Student, Tutor, TutorOrStudent, Usage }
 import ./ids { PersonId, ProjectId, TeamId, WorkId }
 import ./inputs { Name, Paging }
 import ./projects
+import ./regroup
 
 // A regrouping reads all of a project's works at once.
 const max_works_in_project = 2_000
@@ -23,7 +24,7 @@ pub fn add_routes(edit router: http.Router<Bearer>) {
   router.change("POST /projects/:id/works", start_draft)
   router.read("GET /works/:id", show_work)
   router.change("PUT /works/:id", edit_draft)
-  router.change("POST /works/:id/makers", credit_teammate)
+  router.change("POST /works/:id/makers", add_maker)
   router.change("POST /works/:id/submit", submit)
 }
 
@@ -125,7 +126,28 @@ fn edit_draft(student: Student, edit tx: Tx, id: WorkId, edited: Edit) -> Saved 
 
 data Credit is Json { student_id: PersonId }
 
-// This is for a teammate who helped at the easel, and not at the keyboard.
+// This is for someone who helped at the easel, and not at the keyboard.
+fn add_maker(caller: TutorOrStudent, edit tx: Tx, id: WorkId, helper: Credit) {
+  match caller {
+    :tutor(tutor) => credit_any_student(tutor, edit tx, id, helper)
+    :student(student) => credit_teammate(student, edit tx, id, helper)
+  }
+}
+
+fn credit_any_student(tutor: Tutor, edit tx: Tx, id: WorkId, helper: Credit) {
+  draft = find_draft(tutor.as_member(), edit tx, id)
+  seats = projects.load_seats(edit tx, draft.project_id)
+  if not seats.has(helper.student_id) {
+    fail error.conflict("that isn't a student in the class", code: "no_such_student")
+  }
+
+  tx.execute("""
+    insert into {access.makers_of_drafts(tutor)} (work_id, student_id)
+    values ({id}, {helper.student_id}) on conflict do nothing
+    """)
+  regroup.place_draft(tutor, edit tx, id, seats)
+}
+
 fn credit_teammate(student: Student, edit tx: Tx, id: WorkId, teammate: Credit) {
   draft = find_team_draft(student, edit tx, id)
   check_is_maker(student, draft)
@@ -147,13 +169,18 @@ fn submit(student: Student, edit tx: Tx, id: WorkId, sent: Submit) {
   )
 }
 
-// Fails unless it's a draft that the student's team holds.
-fn find_team_draft(student: Student, edit tx: Tx, id: WorkId) -> Work {
-  work = find(student.as_member(), edit tx, id)
+fn find_draft(member: Member, edit tx: Tx, id: WorkId) -> Work {
+  work = find(member, edit tx, id)
   if work.submitted_at is not none {
     fail error.conflict("it has been submitted", code: "submitted")
   }
 
+  work
+}
+
+// Fails unless it's a draft that the student's team holds.
+fn find_team_draft(student: Student, edit tx: Tx, id: WorkId) -> Work {
+  work = find_draft(student.as_member(), edit tx, id)
   if team_of(edit tx, work.project_id, student.id) != work.team_id {
     fail error.forbidden("the draft is with another team", code: "other_team")
   }
