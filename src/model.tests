@@ -93,6 +93,15 @@ pub fn Work.credit(edit self, student: Int) {
   @maker_ids.sort()
 }
 
+// A tutor's credit can tip a draft to the student's team.
+pub fn Project.credit_by_tutor(edit self, work_id: Int, student: Int) {
+  @work(work_id).credit(student)
+  (draft, team_id) = (@work(work_id), @team_of(student).id)
+  if @count_on(team_id, draft.maker_ids) > @count_on(draft.team_id, draft.maker_ids) {
+    @work(work_id).team_id = team_id
+  }
+}
+
 // ## Seats
 
 pub fn Project.seat(edit self, student: Int, team_id: Int) {

@@ -60,7 +60,7 @@ fn check_rules(before: Project, after: Project, class: Class, away: [Int] = []) 
   }
 }
 
-// Unless a maker credits them, nobody gains credit for a work that's just as it was.
+// Unless a maker or a tutor credits them, nobody gains credit for a work that's just as it was.
 fn check_credit_is_earned(before: Project, after: Project) {
   for work in before.works {
     now = after.work(work.id)
@@ -96,6 +96,7 @@ type Step =
   | enroll
   | leave
   | come_back
+  | tutor_credit
 
 // Person 1 is the tutor.
 data Note is Json {
@@ -237,6 +238,18 @@ fn Term.credit(edit self, edit project: Project) {
   if status == 204 { project.work(work.id).credit(helper) }
 }
 
+// People 0 and 1 aren't students.
+fn Term.tutor_credit(edit self, edit project: Project) {
+  (work, helper) = (@pick_work(project), @pick(@everyone() + [0, 1]))
+  reply = studio.credit(work.id, helper)
+  if is_done(reply, 204, work.submitted_at is none and project.students().has(helper)) {
+    project.credit_by_tutor(work.id, helper)
+  } else {
+    expect reply.text_at("code")
+      == if work.submitted_at is none { "no_such_student" } else { "submitted" }
+  }
+}
+
 fn Term.submit(edit self, edit project: Project) {
   work = @pick_work(project)
   student = @pick_student(project, work)
@@ -338,7 +351,7 @@ fn Term.play(edit self, step: Step, label: Str) {
     seen = look(was.id)
     check_rules(was, seen, @class, @away)
     if step is :leave | :come_back { check_regrouping(was, seen) }
-    if step is not :credit { check_credit_is_earned(was, seen) }
+    if step is not (:credit | :tutor_credit) { check_credit_is_earned(was, seen) }
     expect seen == @projects[at]
   }
 
@@ -399,6 +412,7 @@ fn Term.play_in(edit self, edit project: Project, step: Step, label: Str) {
     :draft => @draft(edit project)
     :revise => @revise(edit project, label)
     :credit => @credit(edit project)
+    :tutor_credit => @tutor_credit(edit project)
     :submit => @submit(edit project)
     :mark => @mark(edit project)
     :assign => @assign(edit project)
@@ -522,13 +536,14 @@ fn Term.events(self, before: Project, after: Project, edit passed: Set<Int>) -> 
 test "the rules hold through a long term in which nobody leaves, which has every rare event" {
   set_time_limit(5m)
   seed = each(2, 18, 24)
+  steps = Step.all.filter(step => step is not (:leave | :come_back | :tutor_credit))
   with_class(class => {
     reach_midterm(class)
     add_second_project(class)
     var term = Term(class, seed), passed = Set<Int>(), reached = Set<Event>()
     for at in 0..200 {
       before = copy term.projects
-      term.play(term.pick(Step.all.filter(step => step is not (:leave | :come_back))), "step {at}")
+      term.play(term.pick(steps), "step {at}")
       for n, was in before {
         reached.extend(term.events(was, term.projects[n], edit passed))
       }
@@ -582,7 +597,8 @@ fn upheavals(before: Project, after: Project) -> List<Upheaval> {
 test "the rules hold through a long term of leavings and returns, which has every rare turn of those" {
   set_time_limit(5m)
   seed = each(33, 115)
-  steps = Step.all.filter(step => step is not :enroll) + [Step.leave, Step.come_back]
+  steps =
+    Step.all.filter(step => step is not (:enroll | :tutor_credit)) + [Step.leave, Step.come_back]
   with_class(class => {
     reach_midterm(class)
     add_second_project(class)
@@ -596,6 +612,43 @@ test "the rules hold through a long term of leavings and returns, which has ever
 
     term.check_students()
     expect Upheaval.all.filter(event => not reached.has(event)) == []
+  })
+}
+
+// What can become of a draft when a tutor credits someone from another team.
+type Outcome = stayed_ahead | stayed_in_a_tie | passed | taken_off_the_shelf
+
+fn outcome(was: Work, after: Project) -> Outcome? {
+  now = after.work(was.id)
+  team_id = after.team_of(try now.maker_ids.first_where(maker => not was.maker_ids.has(maker))).id
+  if team_id == was.team_id { return none }
+  if was.team_id is none { return :taken_off_the_shelf }
+  if now.team_id != was.team_id { return :passed }
+  is_tie = after.count_on(team_id, now.maker_ids) == after.count_on(now.team_id, now.maker_ids)
+  if is_tie { :stayed_in_a_tie } else { :stayed_ahead }
+}
+
+// As above, a change to the steps may call for other seeds.
+test "the rules hold through a long term of tutors' credits, which has every outcome of one" {
+  set_time_limit(5m)
+  seed = each(0, 1, 3)
+  steps =
+    List.filled(5, Step.tutor_credit) + Step.all + [Step.split, Step.split, Step.draft, Step.leave]
+  with_class(class => {
+    reach_midterm(class)
+    add_second_project(class)
+    var term = Term(class, seed), reached = Set<Outcome>()
+    for at in 0..200 {
+      (before, step) = (copy term.projects, term.pick(steps))
+      term.play(step, "step {at}")
+      if step is not :tutor_credit { continue }
+      for n, was in before {
+        reached.extend(was.works.filter_map(work => outcome(work, term.projects[n])))
+      }
+    }
+
+    term.check_students()
+    expect Outcome.all.filter(event => not reached.has(event)) == []
   })
 }
 
