@@ -1,9 +1,10 @@
 // A tutor credits a student on a draft.
-import server/scenarios
+import tasks
+import server/scenarios { wait }
 import server/test_db
 import ./studio {
-  ann, blue, bo, come_back, credit, cy, di, ed, enroll, flo, green, leave, makers, red, refusal,
-  start_project, tutor, with_class,
+  ann, blue, bo, come_back, credit, cy, di, ed, enroll, flo, green, leave, makers, move_student,
+  red, refusal, start_project, tutor, with_class,
 }
 
 with scenarios
@@ -97,5 +98,68 @@ test "a leaver's credit is refused before its body is read, even as a repeat" {
     _ = leave(ann)
     expect refusal(credit(id, bo, keyed)) == "403 has_left"
     expect refusal(class.by(ann).post("/works/{id}/makers", "\{}")) == "403 has_left"
+  })
+}
+
+// ## Crashes and races
+
+test "a credit and the passing of its draft are saved together, whatever fails" {
+  set_time_limit(5m)
+  with_class(class => {
+    id = class.draft([ann])
+    _ = credit(id, cy)
+    _ = simulate(() => credit(id, di))
+    wait(1m)  // A write can outlast its connection.
+    saved = (makers(id), holder(id))
+    expect saved == ([ann, cy], red) or saved == ([ann, cy, di], green)
+
+    expect credit(id, di).status() == 204
+    expect makers(id) == [ann, cy, di] and holder(id) == green
+  })
+}
+
+test "when two teammates are credited at once, the draft passes to their team" {
+  with_class(class => {
+    id = class.draft([ann])
+    statuses = simulate(only: [], () => tasks.map_index(2, at => credit(id, cy + at).status()))
+    expect statuses == [204, 204] and makers(id) == [ann, cy, di] and holder(id) == green
+  })
+}
+
+test "a credit that's sent as the draft is submitted is refused or makes an author" {
+  with_class(class => {
+    id = class.draft([ann])
+    (credited, submitted) =
+      simulate(only: [], () => { tasks.all(() => credit(id, cy), () => class.submit(ann, id)) })
+
+    expect submitted.status() == 204
+    if credited.status() == 204 {
+      expect makers(id) == [ann, cy]
+    } else {
+      expect refusal(credited) == "409 submitted" and makers(id) == [ann]
+    }
+  })
+}
+
+test "a shelved draft stays shelved if a student is credited on it as they leave" {
+  with_class(class => {
+    id = class.draft([ann])
+    _ = leave(ann)
+    (credited, _) = simulate(only: [], () => tasks.all(() => credit(id, cy), () => leave(cy)))
+    expect tutor().get("/works/{id}").json_at("team_id") == "null"
+    if credited.status() == 204 {
+      expect makers(id) == [ann, cy]
+    } else {
+      expect refusal(credited) == "409 no_such_student" and makers(id) == [ann]
+    }
+  })
+}
+
+test "a shelved draft follows a student who is credited on it as they're moved" {
+  with_class(class => {
+    id = class.draft([ann])
+    _ = leave(ann)
+    _ = simulate(only: [], () => tasks.all(() => credit(id, cy), () => move_student(cy, blue)))
+    expect makers(id) == [ann, cy] and holder(id) == blue
   })
 }
