@@ -141,6 +141,23 @@ def check_shelving(server, students, token):
     assert [draft["from_team_id"] for draft in passed["passed_drafts"]] == [None] * WORKS
 
 
+def check_crediting(server, students):
+    """A tutor credits the whole class on one draft of a full project."""
+    makers, others = students[:MAKERS], students[MAKERS:]
+    project, (home, away) = start_project(server, [makers, others])
+    fill_with_drafts(project, home, makers)
+    path = f"/projects/{project}/works?limit=2"
+    draft, untouched = server.ok("GET", path)["items"]
+
+    for student in others[:-1]:
+        server.ok("POST", f"/works/{draft['id']}/makers", {"student_id": student})
+    timed(server, "POST", f"/works/{draft['id']}/makers", {"student_id": others[-1]})
+
+    credited, second = server.ok("GET", path)["items"]
+    assert credited["maker_ids"] == students and second == untouched
+    assert credited["team_id"] == (away if len(others) > len(makers) else home)
+
+
 with serve() as server:
     students = [server.enroll(f"Student {n}") for n in range(STUDENTS - 1)]
     students.append(check_last_to_join(server, students))
@@ -153,3 +170,4 @@ with serve() as server:
     check_quota_of_one_student(server, students, token)
     check_leaving(server, students)
     check_shelving(server, students, token)
+    check_crediting(server, students)
