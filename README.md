@@ -9,7 +9,10 @@ all their teams.
 
 A tutor can also record that a student has left the class, and later that they've returned. Meanwhile
 they're on no team, their critiques are handed on, and they can only read their portfolio. A draft
-with no contributor in the class is shelved until one returns.
+with no contributor in the class is shelved until one returns, or a tutor credits someone on it.
+
+A tutor can credit any student in the class on any draft. If that student's team then has the most of
+its contributors, with no tie, the draft passes to that team.
 
 ## Running it
 
@@ -69,7 +72,7 @@ Send a bearer token, and JSON. A `?` marks an optional field.
 | `POST /projects/:id/split` | Tutor | `team_id`, and the new team's `student_ids` and `name` |
 | `POST /projects/:id/works` | Student | Starts a draft: `title`, `body?` |
 | `PUT /works/:id` | The draft's team | The `version` that was read, `title`, `body` |
-| `POST /works/:id/makers` | A maker on that team | Credits a teammate: `student_id` |
+| `POST /works/:id/makers` | A maker on that team, or a tutor | `student_id`. A maker credits a teammate, and a tutor any student in the class |
 | `POST /works/:id/submit` | A maker on that team | The `version` that was read |
 | `GET /works/:id`, `GET /projects/:id/works` | Tutors, makers, critics and a draft's team | The works that the caller may see |
 | `PUT /works/:id/mark` | Tutor | `mark` |
@@ -88,6 +91,8 @@ Send a bearer token, and JSON. A `?` marks an optional field.
 - A leaving or a return replies with `projects`, oldest first. Each has its `project_id` and what a
   regrouping replies, with null for no team. It can get 409 `has_left`, `not_left` or `last_student`.
 - A student who has left gets 403 `has_left` for whatever else a student could do.
+- A tutor's credit replies 204, even if it passes the draft to another team. Its refusals, in order,
+  are 404, 409 `submitted` and 409 `no_such_student`, which includes a student who has left.
 - A shelved draft's `team_id` and `team_name` are null.
 - A tutor who tries what only the admin may gets 403 `admin_only`.
 - A list has up to 100 `items`. If it has a `next`, pass that as `?after=` for more.
@@ -109,7 +114,7 @@ NOTES.md has the rules, and what was decided where the spec is silent.
 ## What's proved, checked and tested
 
 **Proved,** for every input, of the functions that the routes call to work out a regrouping. A leaving or
-a return uses the same ones for drafts and critiques:
+a return uses the same ones for drafts and critiques, and a tutor's credit for its draft:
 - A move, a dissolve, a combine or a split is refused exactly when it makes no sense, as when a team
   has ended, a student is named twice or isn't on the team, or a split would leave a side empty.
 - Otherwise the same students have seats, each on one team. A move, a combine or a split moves
@@ -122,7 +127,8 @@ a return uses the same ones for drafts and critiques:
   left if nobody can take it over then. A student's joining uses the same repair.
 
 Those proofs stop at the SQL. Giving the functions the right rows, and a split a new team, and saving
-their answers, are only tested. So is working out the seats before and after a leaving or a return.
+their answers, are only tested. So is working out the seats before and after a leaving or a return,
+and that a tutor's credit places its draft again.
 
 **Proved** of the two functions that give access to add a person or replace a token: they refuse
 exactly when someone other than person 1 would add a tutor, or replace another tutor's token. Knowing
@@ -138,6 +144,7 @@ the class's data, and that the check refuses a token that has been replaced, or 
 - Every student in the class has exactly one team in each project, and one who has left has none.
 - Nobody who has left is given a critique, or has one marked as written.
 - A submitted work and its authors never change, and its mark isn't deleted or moved to another work.
+- Nobody's credit for a work is changed or taken away.
 - No critic made the work, no critique is deleted, and a written one keeps its critic.
 - A new critique's writer isn't on a team with any of the work's authors.
 - New feedback goes to exactly a work's makers, a team's members or one person. After that, neither
@@ -154,11 +161,12 @@ the build fails if any module but the one for marking asks for write access to m
 - Which critiques are shown on hold and refused with `on_hold`, and that a joining, a leaving or a
   return repairs and reports every project. The generated terms cover those too.
 - Who may see or do what, on every route, including what a student who has left is refused.
-- Who is credited for a draft, and that the last student can't leave.
+- Who is credited for a draft, whom a student or a tutor may credit, and that the last student can't
+  leave.
 - That the times in a portfolio are in the order in which things were saved.
 - That a student's replies don't depend on a classmate's marks or feedback. One scene is played with
   and without them, and the replies are compared byte for byte. That leaves out timing, and one thing
   that does depend on them: a written critique is never passed to another student. Works and
   critiques are numbered in order, so a student can tell about how many there are.
-- Calls that race, crashes during a regrouping, a joining, a leaving or a return, thousands of
-  generated requests, a busy class on two servers, and the largest project.
+- Calls that race, crashes during a regrouping, a joining, a leaving, a return or a tutor's credit,
+  thousands of generated requests, a busy class on two servers, and the largest project.
