@@ -113,32 +113,34 @@ NOTES.md has the rules, and what was decided where the spec is silent.
 
 ## What's proved, checked and tested
 
-**Proved,** for every input, of the functions that the routes call to work out a regrouping. A leaving or
-a return uses the same ones for drafts and critiques, and a tutor's credit for its draft:
+**Proved,** for every input, of the functions that work out a regrouping:
 - A move, a dissolve, a combine or a split is refused exactly when it makes no sense, as when a team
   has ended, a student is named twice or isn't on the team, or a split would leave a side empty.
-- Otherwise the same students have seats, each on one team. A move, a combine or a split moves
-  exactly the students that it should. A dissolve sends each student that the tutor named where the
-  tutor said, sends the rest to other existing teams, and moves nobody else.
-- A draft is shelved exactly when none of its contributors has a seat. Otherwise it goes to a team
+- Otherwise nobody is dropped from the project or added to it, and each is on one team. A move,
+  a combine or a split moves exactly the students that it should. A dissolve sends each student that
+  the tutor named where the tutor said, sends the rest to other existing teams, and moves nobody else.
+- A draft is shelved exactly when none of its contributors is on a team. Otherwise it goes to a team
   that has one of them, and no team has more. It only passes between teams to one that has more.
-- A repair leaves valid and written critiques alone, and drops none. A new critic has a seat, and is
-  never an author, an author's teammate, or that work's critic already. An invalid critique is only
-  left if nobody can take it over then. A student's joining uses the same repair.
+- Repairing a work's critiques leaves valid and written ones alone, and drops none. A new critic is on
+  a team, and is never an author, an author's teammate, or that work's critic already. An invalid
+  critique is only left on hold if nobody can take it over then.
 
-Those proofs stop at the SQL. Giving the functions the right rows, and a split a new team, and saving
-their answers, are only tested. So is working out the seats before and after a leaving or a return,
-and that a tutor's credit places its draft again.
+A joining, a leaving, a return and a tutor's credit use the same functions for drafts or critiques. But
+the proofs stop at those functions. It's only tested that each route calls them for every draft and
+critique that it should, gives them the right students and teams, and saves their answers. It's also
+only tested that a split makes a new team, and is refused if that team's name has been used.
 
-**Proved** of the two functions that give access to add a person or replace a token: they refuse
-exactly when someone other than person 1 would add a tutor, or replace another tutor's token. Knowing
-who is calling and whose token it is, and keeping the write to that row, are only tested. So is keeping
-the only other write to the class list, for a leaving or a return, to a student's row.
+**Proved** of the two functions that decide who may add a person or replace a token: they refuse
+exactly when someone other than the admin would add a tutor, or replace another tutor's token. It's
+only tested that the routes know who is calling and whose token it is, that they change just that
+person, and that only a student can be recorded as leaving or returning.
 
-**Proved of every route,** including any that's added: it only writes in a transaction that has taken
-a lock, and has then checked the caller's token again. That doesn't cover migrations, or the library's
-own writes. It's only tested that all writes take the same lock, that they take it before they read
-the class's data, and that the check refuses a token that has been replaced, or whose student has left.
+**Proved of every route,** including any that's added: before it writes, it takes a lock and then calls
+the token check, in the same transaction. That doesn't cover migrations, or the library's own writes.
+What those two steps achieve is only tested:
+- All writes take the same lock, and take it before they read the class's data.
+- The token that's checked is the caller's, and it's refused if it has been replaced or its student
+  has left. `ADMIN_TOKEN` is only checked at sign-in.
 
 **Checked by the database** at each commit:
 - Every student in the class has exactly one team in each project, and one who has left has none.
@@ -150,8 +152,9 @@ the class's data, and that the check refuses a token that has been replaced, or 
 - New feedback goes to exactly a work's makers, a team's members or one person. After that, neither
   it nor its recipients can be changed, added to or deleted.
 
-The database doesn't stop a mark from being changed, or a valid critique from being reassigned. But
-the build fails if any module but the one for marking asks for write access to marks.
+The database doesn't stop a mark from being changed, or a valid critique from being reassigned. So
+it's only tested that a regrouping keeps every mark. One function gives write access to marks, and the
+build fails if any module but the one for marking uses it, but not if someone adds a second.
 
 **Only tested:**
 - How ties are broken, which team a late or returning student or an unnamed member of a dissolved one
