@@ -1,0 +1,39 @@
+// Only the server's present ADMIN_TOKEN signs in the admin.
+import sql
+import server/scenarios { start }
+import server/test_db
+import ./studio { add_person, tutor, with_old_database, with_server, with_token }
+
+with scenarios
+
+test "the admin can't get a token that would outlast ADMIN_TOKEN" {
+  with_server(() => {
+    expect tutor().get("/me").int_at("id") == 1
+    rows = test_db.read_rows()
+    reply = tutor().post("/people/1/token", "")
+    expect reply.status() == 409 and reply.text_at("code") == "admin_token"
+    expect test_db.read_rows() == rows
+
+    start(["ADMIN_TOKEN=the-admin-token-after-a-leak"])
+    expect tutor().get("/me").status() == 401
+    expect with_token("admin", "the-admin-token-after-a-leak").get("/me").int_at("id") == 1
+  })
+}
+
+// Each person's token is "an-earlier-token-of-" and their name.
+const before_upgrade: Sql = """
+  insert into person (name, role) values ('ann', 'student'), ('tess', 'tutor');
+  update person set token_hash = sha256(convert_to('an-earlier-token-of-' || name, 'UTF8'))
+  """
+
+test "a token that an earlier build gave person 1 is refused, and everyone else's still works" {
+  with_old_database(migrations: 42, rows: before_upgrade, () => {
+    for (name, id) in [("ann", 2), ("tess", 3)] {
+      expect with_token(name, "an-earlier-token-of-{name}").get("/me").int_at("id") == id
+    }
+
+    thief = with_token("thief", "an-earlier-token-of-admin")
+    expect thief.get("/me").status() == 401 and add_person("vic", "tutor", thief).status() == 401
+    expect tutor().get("/people").int_at("items.size") == 3
+  })
+}
