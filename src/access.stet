@@ -23,6 +23,8 @@ pub Role is Row
 // Whose token a request came with, and which. The admin's is a setting, and has no stored hash.
 // `has_left` is as it was when the request signed in.
 pub type Bearer { person_id: PersonId, token_hash: [u8; 32]?, has_left: Bool }
+  // No stored token is ever the admin's, since it would outlast a change of the setting.
+  claim (@person_id == PersonId(1)) == (@token_hash is none)
 
 // Anyone on the class list, even a student who has left.
 pub check Listed { pub readonly id: PersonId }
