@@ -23,6 +23,7 @@ There are none.
     feedback from anyone's portfolio.
 13. A tutor's credit never changes submitted work, and never takes away anyone's credit.
 14. As a student, I can only credit a teammate, on a draft that I helped make and that my team holds.
+15. Nobody is the admin unless they have the server's present `ADMIN_TOKEN`.
 
 ## Other rules
 - A server holds one class. Every tutor manages every project, and every student who is in the class
@@ -36,8 +37,8 @@ There are none.
 - Their token only reads `/me` and their own portfolio. Whatever else a student could do gets 403
   `has_left`, and what no student could do is refused as it is for any student. A tutor can still
   replace the token.
-- The admin is person 1, by `ADMIN_TOKEN` or by a token of their own. Every tutor may add a student,
-  and replace a student's token or their own.
+- The admin is person 1, and has no stored token. Every tutor may add a student and replace a
+  student's token, and every other tutor may replace their own.
 - There's no rate limit, since students are known by name and a tutor can replace their token.
 - A write is refused if its token is replaced or its student leaves while it's on its way. So is one
   that was sent just before they returned. A read that had already begun can still be answered, for

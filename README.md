@@ -24,8 +24,8 @@ database at http://127.0.0.1:8080:
     kit/bin/with-database tmp/main
 
 In production, set `DATABASE_URL`, and `HOST`, `PORT` and `HOSTS` as needed. Several copies can share
-a database. `ADMIN_TOKEN` signs in the admin, who is person 1 and the first tutor. With that set in
-another shell, on a new database:
+a database. Only `ADMIN_TOKEN` signs in the admin, who is person 1 and the first tutor. With that set
+in another shell, on a new database:
 
     call() { curl -s "127.0.0.1:8080$2" -H "Authorization: Bearer $1" ${3:+--json "$3"}; echo; }
     tutor() { call "$ADMIN_TOKEN" "$@"; }
@@ -48,7 +48,8 @@ another shell, on a new database:
     call $ann /students/2/portfolio
 
 Earlier builds let any tutor add tutors and get anyone's token, and those tokens still work. So after
-an upgrade, the admin should check the class list, and replace each tutor's token, even person 1's.
+an upgrade, the admin should check the class list, and replace each other tutor's token. A token that
+an earlier build gave person 1 gets 401. Stop those builds, since they'd still give out and take a new one.
 
 Builds from before students could leave won't start once this one has migrated the database. Stop any
 that are still running before you record a leaving, since they'd still let that student in.
@@ -62,7 +63,7 @@ Send a bearer token, and JSON. A `?` marks an optional field.
 | `GET /me` | Anyone, even if they've left | The caller, with `has_left` |
 | `GET /people` | Anyone in the class | The class list, with `has_left` for each person |
 | `POST /people` | Tutor. Only the admin adds a tutor | `name`, `role` (`student` or `tutor`) |
-| `POST /people/:id/token` | Tutor. Only the admin gets another tutor's | A new token, which ends their last one. It doesn't end `ADMIN_TOKEN` |
+| `POST /people/:id/token` | Tutor. Only the admin gets another tutor's | A new token, which ends their last one. The admin's own is 409 `admin_token` |
 | `POST /students/:id/leave`, `/students/:id/return` | Tutor | `{}` |
 | `POST /projects` | Tutor | `name`, `teams: [{name, student_ids}]` |
 | `GET /projects`, `GET /projects/:id` | Anyone in the class | The projects, and one with its teams |
@@ -131,9 +132,11 @@ critique that it should, gives them the right students and teams, and saves thei
 only tested that a split makes a new team, and is refused if that team's name has been used.
 
 **Proved** of the two functions that decide who may add a person or replace a token: they refuse
-exactly when someone other than the admin would add a tutor, or replace another tutor's token. It's
-only tested that the routes know who is calling and whose token it is, that they change just that
-person, and that only a student can be recorded as leaving or returning.
+exactly when someone other than the admin would add a tutor or replace another tutor's token, or anyone
+would get a token for the admin. It's also proved that a caller who is found by a stored token is never
+the admin, whatever the database holds. It's only tested that the admin's token is compared with the
+present `ADMIN_TOKEN`, that the routes know who is calling and whose token it is, that they change just
+that person, and that only a student can be recorded as leaving or returning.
 
 **Proved of every route,** including any that's added: before it writes, it takes a lock and then calls
 the token check, in the same transaction. That doesn't cover migrations, or the library's own writes.

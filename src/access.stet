@@ -174,6 +174,9 @@ pub fn sign_in(request: http.SignInRequest, admin_token: keys.Key) -> auth.SignI
 
 fn find_bearer(take token_hash: [u8; 32]) -> auth.LookupResult<Bearer> {
   owner = People.whole().find_by_token<TokenOwner>("token_hash", token_hash) else return :unknown
+
+  // An earlier build may have given person 1 a token.
+  if owner.id == admin.person_id { return :unknown }
   :found(Bearer { person_id: owner.id, token_hash, has_left: owner.has_left }, Int(owner.role))
 }
 
@@ -202,9 +205,14 @@ pub fn people_to_add(tutor: Tutor, role: Role) -> Writable<People, Everyone> {
 
 // The row of a person whose token this tutor may replace, if they have this role.
 pub fn token_holder(tutor: Tutor, id: PersonId, role: Role) -> Writable<People, Everyone> {
-  claim succeeds == (role == :student or id == tutor.id or tutor.id == PersonId(1))
+  claim succeeds
+    == (id != PersonId(1) and (role == :student or id == tutor.id or tutor.id == PersonId(1)))
 
   if role == :tutor and id != tutor.id { check_is_admin(tutor) }
+  if id == admin.person_id {
+    fail error.conflict("only ADMIN_TOKEN signs in the admin", code: "admin_token")
+  }
+
   People.rows().restrict_to("id = {id} and role = {role}")
 }
 
@@ -213,7 +221,6 @@ pub fn student_row(_: Tutor, id: PersonId) -> Writable<People, Everyone> {
   People.rows().restrict_to("id = {id} and role = 'student'")
 }
 
-// The admin may have signed in by either kind of token.
 fn check_is_admin(tutor: Tutor) {
   if tutor.id != admin.person_id {
     fail error.forbidden("only the admin can do that", code: "admin_only")

@@ -1,18 +1,20 @@
 // Only the server's present ADMIN_TOKEN signs in the admin.
 import sql
+import server/db { Db }
 import server/scenarios { start }
 import server/test_db
-import ./studio { add_person, tutor, with_old_database, with_server, with_token }
+import ./studio { add_person, refusal, tutor, with_old_database, with_server, with_token }
 
 with scenarios
 
+fn is_admins_token_stored() -> Bool {
+  not test_db.rows("select id from person where id = 1 and token_hash is not null").is_empty()
+}
+
 test "the admin can't get a token that would outlast ADMIN_TOKEN" {
   with_server(() => {
-    expect tutor().get("/me").int_at("id") == 1
-    rows = test_db.read_rows()
-    reply = tutor().post("/people/1/token", "")
-    expect reply.status() == 409 and reply.text_at("code") == "admin_token"
-    expect test_db.read_rows() == rows
+    expect refusal(tutor().post("/people/1/token", "")) == "409 admin_token"
+    expect not is_admins_token_stored()
 
     start(["ADMIN_TOKEN=the-admin-token-after-a-leak"])
     expect tutor().get("/me").status() == 401
@@ -35,5 +37,23 @@ test "a token that an earlier build gave person 1 is refused, and everyone else'
     thief = with_token("thief", "an-earlier-token-of-admin")
     expect thief.get("/me").status() == 401 and add_person("vic", "tutor", thief).status() == 401
     expect tutor().get("/people").int_at("items.size") == 3
+
+    // It's gone, so an earlier build would refuse it too.
+    expect not is_admins_token_stored()
+  })
+}
+
+test "a token that an earlier build gives person 1 after the upgrade is refused too" {
+  with_server(() => {
+    expect tutor().get("/me").status() == 200
+    with db.Pool = db.new_pool(), Db = test_db.of_scene() {
+      db.transaction(tx => {
+        tx.must_change(
+          db.unchecked("update person set token_hash = sha256('a-later-token-of-admin')")
+        )
+      })
+    }
+
+    expect with_token("thief", "a-later-token-of-admin").get("/me").status() == 401
   })
 }

@@ -277,5 +277,7 @@ pub Migrations is db.Schema {
           add foreign key (critic_id) references person
         """,
     ),
+    // This build refuses that token anyway, but an older one would still take it.
+    db.step("end_admins_stored_token", "update person set token_hash = null where id = 1"),
   ]
 }

@@ -1,7 +1,7 @@
 import tasks
 import server/scenarios { anonymous, wait }
 import server/test_db
-import ./studio { enroll, sign_in, tutor, with_server, with_token }
+import ./studio { User, enroll, tutor, with_server, with_token }
 
 with scenarios
 
@@ -21,7 +21,8 @@ test "only tutors add people and hand out tokens, and a new token ends the last 
 
 test "a tutor who isn't the admin can't add a tutor, or get another tutor's token" {
   with_server(() => {
-    (tess, uma, admin) = (enroll("tess", "tutor"), enroll("uma", "tutor"), sign_in("admin", 1))
+    (tess, uma) = (enroll("tess", "tutor"), enroll("uma", "tutor"))
+    admin = User { id: 1, client: tutor() }
     rows = test_db.read_rows()
     keyed = tess.client.with_header("idempotency-key", "k")
     for refusal in [
@@ -37,9 +38,9 @@ test "a tutor who isn't the admin can't add a tutor, or get another tutor's toke
   })
 }
 
-test "the admin, by either kind of token, adds tutors and replaces anyone's token" {
+test "the admin adds tutors and replaces anyone else's token" {
   with_server(() => {
-    admin = if each(true, false) { tutor() } else { sign_in("admin", 1).client }
+    admin = tutor()
     (ann, tess) = (enroll("ann"), enroll("tess", "tutor"))
     expect studio.add_person("uma", "tutor", admin).status() == 201
     for user in [ann, tess] {
@@ -48,7 +49,7 @@ test "the admin, by either kind of token, adds tutors and replaces anyone's toke
     }
 
     expect admin.post("/people/99/token", "").status() == 404
-    expect admin.post("/people/1/token", "").status() == 201
+    expect studio.refusal(admin.post("/people/1/token", "")) == "409 admin_token"
   })
 }
 

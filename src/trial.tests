@@ -87,9 +87,8 @@ fn do_what_each_may(tess: User, uma: User) {
   expect renewed.status() == 201
   expect with_token("Tess", renewed.text_at("token")).post("/people/999/token", "").status() == 404
 
-  own = tutor().post("/people/1/token", "")
-  expect own.status() == 201
-  admin = with_token("admin", own.text_at("token"))
+  admin = tutor()
+  expect studio.refusal(admin.post("/people/1/token", "")) == "409 admin_token"
   expect add_person("Vic", "tutor", admin).status() == 201
   expect admin.post("/people/{uma.id}/token", "").status() == 201
 }
