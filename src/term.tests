@@ -146,6 +146,15 @@ fn Term.tell(edit self, students: [Int], note: Note, reply: Reply) {
   for student in students { @told.get_or_insert(student, []).push(note) }
 }
 
+// The service has chosen this critic. They've only been on the team that submitted the work if
+// everyone else who could have been chosen has too. `team_ids` is what portfolios have to show.
+fn Term.check_choice(self, project: Project, work_id: Int, critic: Int) {
+  team_id = project.work(work_id).team_id
+  strangers = @everyone().filter(student => not @team_ids[(student, project.id)].has(team_id))
+  if strangers.has(critic) { return }
+  expect project.eligible_critics(work_id).filter(student => strangers.has(student)) == []
+}
+
 // Expects the reply to be `status` if the call is allowed, and 409 if it isn't.
 fn is_done(reply: Reply, status: Int, is_allowed: Bool) -> Bool {
   expect reply.status() == if is_allowed { status } else { 409 }
@@ -276,6 +285,10 @@ fn Term.assign(edit self, edit project: Project) {
     tutor().post("/works/{work.id}/critiques", "\{}")
   }
 
+  if named is none and reply.status() == 201 {
+    @check_choice(project, work.id, reply.int_at("critic_id"))
+  }
+
   critic = named else project.chosen_critic(work.id)
   is_allowed = work.submitted_at is not none
     and project.critics_of(work.id).size < 5
@@ -347,15 +360,19 @@ fn Term.play(edit self, step: Step, label: Str) {
     }
   }
 
+  @note_teams()
   for at, was in before {
     seen = look(was.id)
     check_rules(was, seen, @class, @away)
+    for n, critique in was.critiques {
+      critic = seen.critiques[n].critic_id
+      if critic != critique.critic_id { @check_choice(seen, critique.work_id, critic) }
+    }
+
     if step is :leave | :come_back { check_regrouping(was, seen) }
     if step is not (:credit | :tutor_credit) { check_credit_is_earned(was, seen) }
     expect seen == @projects[at]
   }
-
-  @note_teams()
 }
 
 fn Term.enroll(edit self, name: Str) {
