@@ -24,6 +24,8 @@ There are none.
 13. A tutor's credit never changes submitted work, and never takes away anyone's credit.
 14. As a student, I can only credit a teammate, on a draft that I helped make and that my team holds.
 15. Nobody is the admin unless they have the server's present `ADMIN_TOKEN`.
+16. The service never chooses a critic who has been on the submitting team while an eligible student
+    hasn't.
 
 ## Other rules
 - A server holds one class. Every tutor manages every project, and every student who is in the class
@@ -66,8 +68,12 @@ There are none.
 - Any contributor on the team that holds a draft can submit it. It then keeps that team's name, and
   can't be edited.
 - A work has one mark, from 0 to 100, which a tutor can correct. Only its authors and tutors see it.
-- Only submitted work is critiqued. When the service chooses a critic, it takes the eligible student
-  with the fewest critiques in that project, written or not, and then the first to join the class.
+- Only submitted work is critiqued. When the service chooses a critic, for a new critique or a repair,
+  it takes an eligible student who has never been on the team that submitted the work, if there is one.
+  Then it takes the one with the fewest critiques in that project, written or not, and then the first
+  to join the class.
+- Any stay that a portfolio shows counts for that, even one that began after the submission or hasn't
+  ended. It doesn't make anyone ineligible, so a tutor can name them, and their critique stays valid.
 - A critique is valid while its critic is on a team that has none of the work's authors. An author
   who has left is nobody's teammate. One that's unwritten and isn't valid is on hold, as when its
   critic has left. Its critic can't write it, but can still see the work while they're in the class,

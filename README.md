@@ -77,7 +77,7 @@ Send a bearer token, and JSON. A `?` marks an optional field.
 | `POST /works/:id/submit` | A maker on that team | The `version` that was read |
 | `GET /works/:id`, `GET /projects/:id/works` | Tutors, makers, critics and a draft's team | The works that the caller may see |
 | `PUT /works/:id/mark` | Tutor | `mark` |
-| `POST /works/:id/critiques` | Tutor | `critic_id?`. Without it, the service chooses |
+| `POST /works/:id/critiques` | Tutor | `critic_id?`. Without it, the service chooses, and prefers a student who has never been on the work's team |
 | `GET /projects/:id/critiques` | Anyone in the class | A student's own assignments, or all for a tutor, each with `is_written` and `is_on_hold` |
 | `POST /critiques/:id/feedback` | Its critic | Writes the critique: `text`. If it's on hold, that's 409 `on_hold` |
 | `POST /works/:id/feedback`, `/teams/:id/feedback`, `/students/:id/feedback` | Tutor | `text` |
@@ -125,6 +125,9 @@ NOTES.md has the rules, and what was decided where the spec is silent.
 - Repairing a work's critiques leaves valid and written ones alone, and drops none. A new critic is on
   a team, and is never an author, an author's teammate, or that work's critic already. An invalid
   critique is only left on hold if nobody can take it over then.
+- The critic that's chosen, for a repair or a new critique, has only been on the team that submitted
+  the work if every eligible student has. No eligible student in the same group has fewer critiques.
+  Finding who has been on that team, and counting their critiques, is only tested.
 
 A joining, a leaving, a return and a tutor's credit use the same functions for drafts or critiques. But
 the proofs stop at those functions. It's only tested that each route calls them for every draft and
@@ -161,7 +164,7 @@ build fails if any module but the one for marking uses it, but not if someone ad
 
 **Only tested:**
 - How ties are broken, which team a late or returning student or an unnamed member of a dissolved one
-  goes to, which eligible critic is chosen, what a regrouping reports, and what a portfolio has.
+  goes to, what a regrouping reports, and what a portfolio has.
   Generated terms of up to 200 steps, with two projects and students who join, leave and return, are
   compared with a plain model.
 - Which critiques are shown on hold and refused with `on_hold`, and that a joining, a leaving or a

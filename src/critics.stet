@@ -4,7 +4,10 @@ import ./ids { CritiqueId, PersonId, TeamId }
 import ./seating { Seats }
 
 pub data Critique is Row { id: CritiqueId, critic_id: PersonId, is_written: Bool }
-pub data Submission { author_ids: List<PersonId>, critiques: List<Critique> }
+pub data Submission { team_id: TeamId, author_ids: List<PersonId>, critiques: List<Critique> }
+
+// Each student with each of a project's teams that they're on, or have ever been on.
+pub type Stays = Set<(PersonId, TeamId)>
 
 // How many of a project's critiques each student has, written or not.
 pub type Loads = Map<PersonId, Int>
@@ -58,9 +61,10 @@ spec fn has_distinct_critics(critiques: [Critique]) -> Bool {
   }
 }
 
-// Gives each critique that's no longer valid to the least busy student who can take it on.
-pub fn Submission.repair(edit self, seats: Seats, edit loads: Loads) {
-  claim @author_ids == old @author_ids and @critiques.size == (old @critiques).size
+// Gives each critique that's no longer valid to a student who can take it on.
+pub fn Submission.repair(edit self, seats: Seats, stays: Stays, edit loads: Loads) {
+  claim @team_id == old @team_id and @author_ids == old @author_ids
+  claim @critiques.size == (old @critiques).size
   claim every at, was in old @critiques { is_mended(was, @critiques[at], @author_ids, seats) }
 
   // An invalid one is only left if nobody can take it on.
@@ -76,9 +80,14 @@ pub fn Submission.repair(edit self, seats: Seats, edit loads: Loads) {
 
   claim if has_distinct_critics(old @critiques) { has_distinct_critics(@critiques) }
 
+  // It's only given to someone who has been on the work's team if nobody else is left to take it.
+  claim every at, was in old @critiques {
+    @critiques[at] == was or is_fair_choice(@critiques[at].critic_id, self, seats, stays)
+  }
+
   for at in 0..@critiques.size {
     if not @needs_new_critic(@critiques[at], seats) { continue }
-    critic_id = least_busy(@candidates(seats), loads) else return
+    critic_id = @choose_critic(seats, stays, loads) else return
     loads.get_or_insert(@critiques[at].critic_id, 0) -= 1
     loads.increment(critic_id)
     @critiques[at].critic_id = critic_id
@@ -93,13 +102,30 @@ fn teams_of(students: [PersonId], seats: Seats) -> Set<TeamId> {
   Set.of(students.filter_map(student => seats.get(student)))
 }
 
-// A tie goes to the first.
-pub fn least_busy(students: [PersonId], loads: Loads) -> PersonId? {
-  claim (result is none) == students.is_empty()
+// They've never been on the team that submitted the work, or else everyone who could take it on
+// has.
+spec fn is_fair_choice(critic: PersonId, work: Submission, seats: Seats, stays: Stays) -> Bool {
+  not stays.has((critic, work.team_id)) or every student: PersonId {
+    if can_take_on(student, work, seats) { stays.has((student, work.team_id)) }
+  }
+}
+
+// Anyone who has been on the work's team may have helped with it, so they come last. Within each
+// group it's the least busy, and a tie goes to the first.
+pub fn Submission.choose_critic(self, seats: Seats, stays: Stays, loads: Loads) -> PersonId? {
+  claim (result is none) == every student: PersonId { not can_take_on(student, self, seats) }
   claim if result is some(chosen) {
-    students.has(chosen)
-      and every other in students { (loads.get(chosen) else 0) <= (loads.get(other) else 0) }
+    can_take_on(chosen, self, seats) and is_fair_choice(chosen, self, seats, stays)
   }
 
-  students.min_by(student => loads.get(student) else 0)
+  claim if result is some(chosen) {
+    every other: PersonId {
+      if can_take_on(other, self, seats)
+          and stays.has((other, @team_id)) == stays.has((chosen, @team_id)) {
+        (loads.get(chosen) else 0) <= (loads.get(other) else 0)
+      }
+    }
+  }
+
+  @candidates(seats).min_by(student => (stays.has((student, @team_id)), loads.get(student) else 0))
 }

@@ -1,7 +1,14 @@
 import ./seats { seated }
 
-// Student 0 is the author. Returns the critics after a repair.
-fn repaired(teams: [Int], critics: [Int], written: [Int] = [], busy: [Int] = []) -> List<Int> {
+// Student 0 is the author, and `former` were once on team 1 with them. Returns the critics after a
+// repair.
+fn repaired(
+  teams: [Int],
+  critics: [Int],
+  written: [Int] = [],
+  busy: [Int] = [],
+  former: [Int] = [],
+) -> List<Int> {
   critiques = critics.map(critic => {
     Critique {
       id: CritiqueId(critic),
@@ -10,9 +17,10 @@ fn repaired(teams: [Int], critics: [Int], written: [Int] = [], busy: [Int] = [])
     }
   })
 
-  var work = Submission { author_ids: [PersonId(0)], critiques }
+  var work = Submission { team_id: TeamId(1), author_ids: [PersonId(0)], critiques }
   var loads: Loads = Map.of(critics + busy, student => (PersonId(student), 1))
-  work.repair(seated(teams), edit loads)
+  stays: Stays = Set.of(former.map(student => (PersonId(student), TeamId(1))))
+  work.repair(seated(teams), stays, edit loads)
   work.critiques.map(critique => Int(critique.critic_id))
 }
 
@@ -20,6 +28,13 @@ test "an author's new teammate is replaced by the least busy outsider" {
   expect repaired([1, 1, 2, 2, 2], [1, 2]) == [3, 2]
   expect repaired([1, 1, 2, 2, 2], [1, 2], busy: [3]) == [4, 2]
   expect repaired([1, 1, 1, 2, 2], [1, 2]) == [3, 4]
+}
+
+test "a former teammate only takes over once nobody else can, and keeps a valid critique" {
+  expect repaired([1, 1, 2, 2], [1], busy: [3], former: [2]) == [3]
+  expect repaired([1, 1, 1, 2, 2], [1, 2], former: [3]) == [4, 3]
+  expect repaired([1, 1, 2, 2], [1], busy: [2], former: [2, 3]) == [3]
+  expect repaired([1, 2, 2], [1], former: [1]) == [1]
 }
 
 test "a written critique stays with whoever wrote it" {

@@ -7,8 +7,8 @@ import server/http { Created }
 import server/row
 import server/verbs { Verbs }
 import ./access { Bearer, Member, Tutor }
-import ./critics { Critique, Loads, Submission }
-import ./ids { CritiqueId, PersonId, ProjectId, WorkId }
+import ./critics { Critique, Loads, Stays, Submission }
+import ./ids { CritiqueId, PersonId, ProjectId, TeamId, WorkId }
 import ./inputs { Paging }
 import ./projects
 import ./works
@@ -68,12 +68,17 @@ fn assign(tutor: Tutor, edit tx: Tx, id: WorkId, new: NewAssignment) -> Created<
   }
 
   seats = projects.load_seats(edit tx, work.project_id)
-  candidates = Submission { author_ids: work.maker_ids, critiques }.candidates(seats)
+  team_id = work.team_id else panic("the database gives submitted work a team")
+  submission = Submission { team_id, author_ids: work.maker_ids, critiques }
   critic_id = new.critic_id
-    else critics.least_busy(candidates, load_loads(tutor, edit tx, work.project_id))
+    else submission.choose_critic(
+      seats,
+      load_stays(tutor, edit tx, work.project_id),
+      load_loads(tutor, edit tx, work.project_id),
+    )
     else fail error.conflict("no student can critique this work", code: "no_critic")
 
-  if not candidates.has(critic_id) {
+  if not submission.candidates(seats).has(critic_id) {
     fail error.conflict(
       "a critic must be a student whose team has none of the work's authors, and who isn't assigned to it yet",
       code: "not_eligible",
@@ -96,4 +101,18 @@ pub fn load_loads(tutor: Tutor, edit tx: Tx, project_id: ProjectId) -> Loads {
     """)
 
   Map.of(loads, load => (load.critic_id, load.critiques))
+}
+
+data Stay is Row { student_id: PersonId, team_id: TeamId }
+
+// These are the teams that portfolios show.
+pub fn load_stays(tutor: Tutor, edit tx: Tx, project_id: ProjectId) -> Stays {
+  stays = tx.all<Stay>("""
+    select student_id, team_id from {access.seats()} where project_id = {project_id}
+    union
+    select student_id, team_id from {access.departures_for_tutor(tutor)}
+    where team_id in (select team.id from {access.teams()} where team.project_id = {project_id})
+    """)
+
+  Set.of(stays.map(stay => (stay.student_id, stay.team_id)))
 }

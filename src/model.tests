@@ -24,7 +24,15 @@ pub data Critique is Json {
 }
 
 // Each list is oldest first, and so in order of id.
-pub data Project { id: Int, teams: List<Team>, works: List<Work>, critiques: List<Critique> }
+pub data Project {
+  id: Int,
+  teams: List<Team>,
+  works: List<Work>,
+  critiques: List<Critique>,
+
+  // Each student with a team that they've left. Only portfolios show these.
+  departures: List<(Int, Int)> = [],
+}
 
 // Those who are in the class.
 pub fn Project.students(self) -> List<Int> { @teams.flat_map(team => team.student_ids).sorted() }
@@ -105,6 +113,7 @@ pub fn Project.credit_by_tutor(edit self, work_id: Int, student: Int) {
 // ## Seats
 
 pub fn Project.seat(edit self, student: Int, team_id: Int) {
+  @note_departure(student)
   if not @teams.any(team => team.id == team_id) {
     @teams.push(Team { id: team_id, student_ids: [] })
   }
@@ -118,8 +127,18 @@ pub fn Project.seat(edit self, student: Int, team_id: Int) {
 }
 
 pub fn Project.unseat(edit self, student: Int) {
+  @note_departure(student)
   for edit team in @teams { team.student_ids.retain(other => other != student) }
   @teams.retain(team => not team.student_ids.is_empty())
+}
+
+fn Project.note_departure(edit self, student: Int) {
+  if @team_id_of(student) is some(team_id) { @departures.push((student, team_id)) }
+}
+
+fn Project.has_been_on(self, student: Int, team_id: Int?) -> Bool {
+  @team_id_of(student) == team_id
+    or @departures.any(((who, left)) => who == student and left == team_id)
 }
 
 pub fn Project.smallest_team(self, except: Int? = none) -> Int {
@@ -135,8 +154,12 @@ pub fn Project.eligible_critics(self, work_id: Int) -> List<Int> {
 }
 
 pub fn Project.chosen_critic(self, work_id: Int) -> Int? {
-  @eligible_critics(work_id)
-    .min_by(student => (@critiques.count(critique => critique.critic_id == student), student))
+  eligible = @eligible_critics(work_id)
+  strangers = eligible.filter(student => not @has_been_on(student, @work(work_id).team_id))
+  preferred = if strangers.is_empty() { eligible } else { strangers }
+  preferred.min_by(
+    student => (@critiques.count(critique => critique.critic_id == student), student)
+  )
 }
 
 // Passes on each critique on hold that someone can take over, starting with the oldest work.

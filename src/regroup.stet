@@ -218,9 +218,10 @@ pub fn repair_every_project(tutor: Tutor, edit tx: Tx) -> Repairs {
 
 fn repair_critiques(tutor: Tutor, edit tx: Tx, id: ProjectId, seats: Seats) -> Repairs {
   var repairs = Repairs {}, loads = critiques.load_loads(tutor, edit tx, id)
+  stays = critiques.load_stays(tutor, edit tx, id)
   for before in load_critiqued(tutor, edit tx, id) {
     var work = copy before
-    work.repair(seats, edit loads)
+    work.repair(seats, stays, edit loads)
 
     for at, critique in work.critiques {
       if work.needs_new_critic(critique, seats) { repairs.unrepaired_ids.push(critique.id) }
@@ -237,20 +238,23 @@ fn repair_critiques(tutor: Tutor, edit tx: Tx, id: ProjectId, seats: Seats) -> R
   repairs
 }
 
-data Authors is Row { work_id: WorkId, author_ids: List<PersonId> }
+data Authors is Row { work_id: WorkId, team_id: TeamId, author_ids: List<PersonId> }
 data CritiqueOf is Row { work_id: WorkId, critique: Critique }
 
-// The works that have a critique still to be written, oldest first.
+// The works that have a critique still to be written, oldest first. They've been submitted, so each
+// has a team.
 fn load_critiqued(tutor: Tutor, edit tx: Tx, id: ProjectId) -> List<Submission> {
   rows = access.critiques_for_tutor(tutor).where("project_id = {id}")
   critiqued = tx.all<Authors>("""
-    select work_id, array_agg(student_id) as author_ids from {access.makers()}
-    where work_id in (select critique.work_id from {rows} where not is_written)
-    group by work_id order by work_id
+    select id as work_id, team_id,
+      array(select student_id from {access.makers()} where work_id = work.id) as author_ids
+    from {access.visible_works(tutor.as_member())}
+    where team_id is not null and id in (select critique.work_id from {rows} where not is_written)
+    order by id
     """)
 
   var works = Map.of(critiqued, work => {
-    (work.work_id, Submission { author_ids: work.author_ids, critiques: [] })
+    (work.work_id, Submission { team_id: work.team_id, author_ids: work.author_ids, critiques: [] })
   })
 
   for found in tx.all<CritiqueOf>("select * from {rows} order by id") {

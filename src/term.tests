@@ -371,7 +371,7 @@ fn Term.play(edit self, step: Step, label: Str) {
 
     if step is :leave | :come_back { check_regrouping(was, seen) }
     if step is not (:credit | :tutor_credit) { check_credit_is_earned(was, seen) }
-    expect seen == @projects[at]
+    expect seen == Project { ..@projects[at], departures: [] }
   }
 }
 

@@ -126,11 +126,11 @@ fn ann_returns(class: Class) {
     1,
     `{"student_id":2,"from_team_id":null,"to_team_id":6}`,
     passed: `{"work_id":3,"from_team_id":null,"to_team_id":6}`,
-    reassigned: handed_on(3, di, bo),
+    reassigned: handed_on(3, di, cy),  // Bo was once on Red.
   )
   expect reply.json_at("projects.1")
     == entry(2, `{"student_id":2,"from_team_id":null,"to_team_id":5}`)
-  expect tutor().get("/works/4").int_at("team_id") == green and critic_ids() == [di, ed, bo]
+  expect tutor().get("/works/4").int_at("team_id") == green and critic_ids() == [di, ed, cy]
   expect stays_of_ann() == ["left Red", "Pink", "Grey"]
   expect class.by(ann).put("/works/3", edited).status() == 200
 }
@@ -140,7 +140,6 @@ fn all_but_ann_leave() {
     1,
     `{"student_id":3,"from_team_id":2,"to_team_id":null}`,
     passed: `{"work_id":4,"from_team_id":2,"to_team_id":6}`,
-    reassigned: handed_on(3, bo, cy),
   )
   expect leave(cy).json_at("projects.0")
     == entry(1, `{"student_id":4,"from_team_id":2,"to_team_id":null}`, unrepaired: "3")
