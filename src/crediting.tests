@@ -3,15 +3,13 @@ import tasks
 import server/scenarios { wait }
 import server/test_db
 import ./studio {
-  ann, blue, bo, come_back, credit, cy, di, ed, enroll, flo, green, leave, makers, move_student,
+  ann, blue, bo, come_back, credit, cy, di, ed, enroll, flo, green, holder, leave, makers, move_student,
   red, refusal, start_project, tutor, with_class,
 }
 
 with scenarios
 
 const first_edit: Str = `{"version":1,"title":"Plums","body":"In charcoal"}`
-
-fn holder(work: Int) -> Int { tutor().get("/works/{work}").int_at("team_id") }
 
 test "any tutor credits a student from any team, and only the draft's makers change" {
   with_class(class => {

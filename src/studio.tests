@@ -103,6 +103,12 @@ pub fn Class.credit(self, caller: Int, work: Int, student: Int) -> Reply {
   credit(work, student, @by(caller))
 }
 
+pub fn pass_draft(work: Int, team: Int, caller: TestClient = tutor()) -> Reply {
+  caller.post("/works/{work}/pass", json.object().put("team_id", team).finish())
+}
+
+pub fn holder(work: Int) -> Int { tutor().get("/works/{work}").int_at("team_id") }
+
 pub fn makers(work: Int) -> List<Int> {
   json.decode<List<Int>>(tutor().get("/works/{work}").json_at("maker_ids"))
 }

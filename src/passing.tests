@@ -1,0 +1,125 @@
+// A tutor settles a tie between the teams that could hold a draft.
+import tasks
+import server/scenarios { wait }
+import server/test_db
+import ./studio {
+  Class, ann, blue, bo, combine_teams, credit, cy, di, ed, enroll, flo, green, holder, leave,
+  makers, move_student, pass_draft, red, refusal, start_project, tutor, with_class,
+}
+
+with scenarios
+
+const first_edit: Str = `{"version":1,"title":"Plums","body":"In charcoal"}`
+
+// Red holds it, and Green has as many of its makers.
+fn tied_draft(class: Class) -> Int {
+  id = class.draft([ann])
+  expect credit(id, cy).status() == 204
+  id
+}
+
+test "any tutor gives a draft back after a mistaken move, and only its team changes" {
+  with_class(class => {
+    (id, other) = (tied_draft(class), tied_draft(class))
+    before = tutor().get("/works/{id}").body
+    _ = (move_student(ann, green), move_student(ann, red))
+    expect refusal(class.by(ann).put("/works/{id}", first_edit)) == "403 other_team"
+
+    expect pass_draft(id, red, enroll("tess", "tutor").client).status() == 204
+    expect tutor().get("/works/{id}").body == before and holder(other) == green
+    expect refusal(class.by(cy).put("/works/{id}", first_edit)) == "403 other_team"
+    expect class.by(ann).put("/works/{id}", first_edit).status() == 200
+  })
+}
+
+test "later regroupings place a passed draft as usual" {
+  with_class(class => {
+    id = tied_draft(class)
+    expect pass_draft(id, green).status() == 204
+    expect move_student(ed, red).json_at("passed_drafts") == "[]"
+    expect move_student(cy, blue).int_at("passed_drafts.0.to_team_id") == blue
+  })
+}
+
+test "a repeated pass or a refused one changes nothing, and the first refusal is given" {
+  with_class(class => {
+    (draft, sketch, shelved) = (class.draft([ann, bo]), class.sketch([ann]), class.draft([flo]))
+    _ = (credit(draft, cy), leave(flo), start_project([[ann, bo, cy, di, ed]]))
+
+    rows = test_db.read_rows()
+    expect pass_draft(draft, red).status() == 204
+
+    // Team 4 has all of the draft's makers, but in another project.
+    others: List<Int> = [green, blue, 4, 0, -1, Int.max_value()]
+    for team in others { expect refusal(pass_draft(draft, team)) == "409 not_most" }
+    for team in others + [red] {
+      expect pass_draft(999, team).status() == 404
+      expect refusal(pass_draft(sketch, team)) == "409 submitted"
+      expect refusal(pass_draft(shelved, team)) == "409 not_most"
+    }
+
+    for body in [`{}`, `{"team_id":null}`] {
+      expect tutor().post("/works/{draft}/pass", body).status() == 400
+    }
+
+    for student in [ann, flo] {
+      expect pass_draft(draft, red, class.by(student)).body
+        == class.by(student).post("/projects/1/move", `{"student_id":2,"team_id":1}`).body
+    }
+
+    expect test_db.read_rows() == rows
+  })
+}
+
+test "only makers who are in the class count, and a team that has ended has none" {
+  with_class(class => {
+    id = class.draft([ann, bo])
+    _ = (credit(id, cy), credit(id, ed), leave(bo), combine_teams(red, blue))
+    expect refusal(pass_draft(id, red)) == "409 not_most"
+    expect refusal(pass_draft(id, green)) == "409 not_most"
+    _ = leave(ann)
+    expect pass_draft(id, green).status() == 204 and holder(id) == green
+  })
+}
+
+// ## Crashes and races
+
+test "a pass that's retried with its key doesn't undo a later one, whatever fails" {
+  set_time_limit(5m)
+  with_class(class => {
+    id = tied_draft(class)
+    retrying = tutor().with_header("idempotency-key", "k")
+    _ = simulate(() => pass_draft(id, green, retrying))
+    wait(1m)  // A write can outlast its connection.
+    expect pass_draft(id, green, retrying).status() == 204 and holder(id) == green
+
+    expect pass_draft(id, red).status() == 204
+    expect pass_draft(id, green, retrying).status() == 204 and holder(id) == red
+  })
+}
+
+test "a draft that's passed as its tie is broken ends with the team that has the most" {
+  with_class(class => {
+    id = tied_draft(class)
+    (passed, _) =
+      simulate(only: [], () => tasks.all(() => pass_draft(id, green), () => credit(id, bo)))
+
+    expect passed.status() == 204 or refusal(passed) == "409 not_most"
+    expect makers(id) == [ann, bo, cy] and holder(id) == red
+  })
+}
+
+test "of a pass and a submission at once, one is refused" {
+  with_class(class => {
+    id = tied_draft(class)
+    (passed, submitted) =
+      simulate(only: [], () => tasks.all(() => pass_draft(id, green), () => class.submit(ann, id)))
+
+    if submitted.status() == 204 {
+      expect refusal(passed) == "409 submitted" and holder(id) == red
+    } else {
+      expect refusal(submitted) == "403 other_team" and passed.status() == 204
+      expect holder(id) == green
+    }
+  })
+}
