@@ -110,6 +110,13 @@ pub fn Project.credit_by_tutor(edit self, work_id: Int, student: Int) {
   }
 }
 
+// The teams that a tutor may pass this draft to.
+pub fn Project.teams_with_most(self, draft: Work) -> List<Int> {
+  team_ids = @teams.map(team => team.id).filter(team => @count_on(team, draft.maker_ids) > 0)
+  most = team_ids.map(team => @count_on(team, draft.maker_ids)).max()
+  team_ids.filter(team => @count_on(team, draft.maker_ids) == most)
+}
+
 // ## Seats
 
 pub fn Project.seat(edit self, student: Int, team_id: Int) {

@@ -68,7 +68,8 @@ fn check_credit_is_earned(before: Project, after: Project) {
   }
 }
 
-// This holds as well, of a project that has just been regrouped, left or returned to.
+// This holds as well, of a project that has just been regrouped, left or returned to, or has had a
+// draft passed.
 fn check_regrouping(before: Project, after: Project) {
   for work in before.works {
     now = after.work(work.id)
@@ -97,6 +98,7 @@ type Step =
   | leave
   | come_back
   | tutor_credit
+  | pass
 
 // Person 1 is the tutor.
 data Note is Json {
@@ -259,6 +261,20 @@ fn Term.tutor_credit(edit self, edit project: Project) {
   }
 }
 
+// A team with one of the work's makers is the likelier choice. Some have ended, or are in the other
+// project.
+fn Term.pass(edit self, edit project: Project) {
+  work = @pick_work(project)
+  with_makers = work.maker_ids.filter_map(maker => project.team_id_of(maker))
+  team_id = @pick(with_makers.repeat(6) + List.filled_by(8, id => id))
+  reply = studio.pass_draft(work.id, team_id)
+  if is_done(reply, 204, work.submitted_at is none and project.teams_with_most(work).has(team_id)) {
+    project.work(work.id).team_id = team_id
+  } else {
+    expect reply.text_at("code") == if work.submitted_at is none { "not_most" } else { "submitted" }
+  }
+}
+
 fn Term.submit(edit self, edit project: Project) {
   work = @pick_work(project)
   student = @pick_student(project, work)
@@ -369,7 +385,7 @@ fn Term.play(edit self, step: Step, label: Str) {
       if critic != critique.critic_id { @check_choice(seen, critique.work_id, critic) }
     }
 
-    if step is :leave | :come_back { check_regrouping(was, seen) }
+    if step is :leave | :come_back | :pass { check_regrouping(was, seen) }
     if step is not (:credit | :tutor_credit) { check_credit_is_earned(was, seen) }
     expect seen == Project { ..@projects[at], departures: [] }
   }
@@ -430,6 +446,7 @@ fn Term.play_in(edit self, edit project: Project, step: Step, label: Str) {
     :revise => @revise(edit project, label)
     :credit => @credit(edit project)
     :tutor_credit => @tutor_credit(edit project)
+    :pass => @pass(edit project)
     :submit => @submit(edit project)
     :mark => @mark(edit project)
     :assign => @assign(edit project)
@@ -553,7 +570,7 @@ fn Term.events(self, before: Project, after: Project, edit passed: Set<Int>) -> 
 test "the rules hold through a long term in which nobody leaves, which has every rare event" {
   set_time_limit(5m)
   seed = each(2, 18, 24)
-  steps = Step.all.filter(step => step is not (:leave | :come_back | :tutor_credit))
+  steps = Step.all.filter(step => step is not (:leave | :come_back | :tutor_credit | :pass))
   with_class(class => {
     reach_midterm(class)
     add_second_project(class)
@@ -614,8 +631,8 @@ fn upheavals(before: Project, after: Project) -> List<Upheaval> {
 test "the rules hold through a long term of leavings and returns, which has every rare turn of those" {
   set_time_limit(5m)
   seed = each(33, 115)
-  steps =
-    Step.all.filter(step => step is not (:enroll | :tutor_credit)) + [Step.leave, Step.come_back]
+  steps = Step.all.filter(step => step is not (:enroll | :tutor_credit | :pass))
+    + [Step.leave, Step.come_back]
   with_class(class => {
     reach_midterm(class)
     add_second_project(class)
@@ -649,8 +666,9 @@ fn outcome(was: Work, after: Project) -> Outcome? {
 test "the rules hold through a long term of tutors' credits, which has every outcome of one" {
   set_time_limit(5m)
   seed = each(0, 1, 3)
-  steps =
-    List.filled(5, Step.tutor_credit) + Step.all + [Step.split, Step.split, Step.draft, Step.leave]
+  steps = List.filled(5, Step.tutor_credit)
+    + Step.all.filter(step => step is not :pass)
+    + [Step.split, Step.split, Step.draft, Step.leave]
   with_class(class => {
     reach_midterm(class)
     add_second_project(class)
@@ -666,6 +684,26 @@ test "the rules hold through a long term of tutors' credits, which has every out
 
     term.check_students()
     expect Outcome.all.filter(event => not reached.has(event)) == []
+  })
+}
+
+// Credits and moves make the ties. As above, a change to the steps may call for other seeds.
+test "the rules hold through a long term of passes, in which tutors settle several ties" {
+  set_time_limit(5m)
+  seed = each(0, 1, 2)
+  steps = [Step.pass, Step.pass, Step.tutor_credit, Step.move].repeat(4) + Step.all
+  with_class(class => {
+    reach_midterm(class)
+    add_second_project(class)
+    var term = Term(class, seed), settled = 0
+    for at in 0..200 {
+      (before, step) = (copy term.projects, term.pick(steps))
+      term.play(step, "step {at}")
+      if step is :pass and term.projects != before { settled += 1 }
+    }
+
+    term.check_students()
+    expect settled >= 3
   })
 }
 
