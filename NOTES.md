@@ -26,6 +26,8 @@ There are none.
 15. Nobody is the admin unless they have the server's present `ADMIN_TOKEN`.
 16. The service never chooses a critic who has been on the submitting team while an eligible student
     hasn't.
+17. Passing a draft never changes its text, its makers or any submitted work, and leaves it with a team
+    that has the most of its contributors.
 
 ## Other rules
 - A server holds one class. Every tutor manages every project, and every student who is in the class
@@ -62,6 +64,8 @@ There are none.
 - A team holds "most of" a draft's contributors if it has at least as many as any other team.
 - If teams tie for a draft, it stays with its team if that's one of them. Otherwise it follows the
   most contributors from that team, and then goes to the oldest team.
+- Any tutor may pass a draft to another of the teams that tie for it. It keeps its version, and later
+  regroupings and credits place it as usual. A shelved draft can't be passed.
 - Each regrouping, leaving or return places drafts again. A shelved draft has no team, nobody can
   edit it, and only its makers and tutors see it. It passes to the team of the first contributor to
   return, or of a student whom a tutor credits on it.

@@ -12,7 +12,8 @@ they're on no team, their critiques are handed on, and they can only read their 
 with no contributor in the class is shelved until one returns, or a tutor credits someone on it.
 
 A tutor can credit any student in the class on any draft. If that student's team then has the most of
-its contributors, with no tie, the draft passes to that team.
+its contributors, with no tie, the draft passes to that team. If teams tie for a draft, a tutor can pass
+it to any of them, as after a mistaken move.
 
 ## Running it
 
@@ -74,6 +75,7 @@ Send a bearer token, and JSON. A `?` marks an optional field.
 | `POST /projects/:id/works` | Student | Starts a draft: `title`, `body?` |
 | `PUT /works/:id` | The draft's team | The `version` that was read, `title`, `body` |
 | `POST /works/:id/makers` | A maker on that team, or a tutor | `student_id`. A maker credits a teammate, and a tutor any student in the class |
+| `POST /works/:id/pass` | Tutor | `team_id`, of a team that has the most of the draft's contributors |
 | `POST /works/:id/submit` | A maker on that team | The `version` that was read |
 | `GET /works/:id`, `GET /projects/:id/works` | Tutors, makers, critics and a draft's team | The works that the caller may see |
 | `PUT /works/:id/mark` | Tutor | `mark` |
@@ -94,6 +96,9 @@ Send a bearer token, and JSON. A `?` marks an optional field.
 - A student who has left gets 403 `has_left` for whatever else a student could do.
 - A tutor's credit replies 204, even if it passes the draft to another team. Its refusals, in order,
   are 404, 409 `submitted` and 409 `no_such_student`, which includes a student who has left.
+- A pass replies 204, even if that team holds the draft already. Its refusals, in order, are 404, 409
+  `submitted` and 409 `not_most`. That's for any id but that of a team with at least one of the draft's
+  contributors, and as many as any other team.
 - A shelved draft's `team_id` and `team_name` are null.
 - A tutor who tries what only the admin may gets 403 `admin_only`.
 - A list has up to 100 `items`. If it has a `next`, pass that as `?after=` for more.
@@ -121,7 +126,11 @@ NOTES.md has the rules, and what was decided where the spec is silent.
   a combine or a split moves exactly the students that it should. A dissolve sends each student that
   the tutor named where the tutor said, sends the rest to other existing teams, and moves nobody else.
 - A draft is shelved exactly when none of its contributors is on a team. Otherwise it goes to a team
-  that has one of them, and no team has more. It only passes between teams to one that has more.
+  that has one of them, and no team has more. Unless a tutor passes it, it only goes from one team to
+  another that has more.
+- A tutor's pass is accepted for exactly the teams that have one of the draft's contributors, and as many
+  as any other. Placing the draft again leaves it there for as long as that's so. It's only tested that
+  a pass changes nothing but the draft's team.
 - Repairing a work's critiques leaves valid and written ones alone, and drops none. A new critic is on
   a team, and is never an author, an author's teammate, or that work's critic already. An invalid
   critique is only left on hold if nobody can take it over then.
@@ -177,5 +186,5 @@ build fails if any module but the one for marking uses it, but not if someone ad
   and without them, and the replies are compared byte for byte. That leaves out timing, and one thing
   that does depend on them: a written critique is never passed to another student. Works and
   critiques are numbered in order, so a student can tell about how many there are.
-- Calls that race, crashes during a regrouping, a joining, a leaving, a return or a tutor's credit,
-  thousands of generated requests, a busy class on two servers, and the largest project.
+- Calls that race, crashes during a regrouping, a joining, a leaving, a return, a tutor's credit or a
+  pass, thousands of generated requests, a busy class on two servers, and the largest project.

@@ -3,8 +3,8 @@ import tasks
 import server/scenarios { wait }
 import server/test_db
 import ./studio {
-  ann, blue, bo, come_back, credit, cy, di, ed, enroll, flo, green, holder, leave, makers, move_student,
-  red, refusal, start_project, tutor, with_class,
+  ann, blue, bo, come_back, credit, cy, di, ed, enroll, flo, green, holder, leave, makers,
+  move_student, red, refusal, start_project, tutor, with_class,
 }
 
 with scenarios

@@ -1,4 +1,4 @@
-// Which team holds a draft after the seats have changed.
+// Which team holds a draft after the seats have changed, and which may be given it.
 import sql { Row }
 import ./ids { PersonId, TeamId, WorkId }
 import ./seating { Seats }
@@ -45,6 +45,29 @@ pub fn next_team(draft: Draft, before: Seats, after: Seats) -> TeamId? {
 
   makers.keys()
     .min_by(team => (-makers[team], team != draft.team_id, -(holders.get(team) else 0), team))
+}
+
+// Whether a tutor may pass a draft by these makers to this team.
+pub fn has_most(team: TeamId, maker_ids: [PersonId], seats: Seats) -> Bool {
+  claim result
+    == (headcount(maker_ids, team, seats) > 0 and every other: TeamId {
+      headcount(maker_ids, other, seats) <= headcount(maker_ids, team, seats)
+    })
+
+  // It's never stranded on a team where none of its makers can finish it.
+  claim if result {
+    any maker in maker_ids { seats.get(maker) == team }
+  }
+
+  makers = tally(maker_ids, seats)
+  count = makers.get(team) else return false
+  makers.all((_, other) => other <= count)
+}
+
+// The next placement doesn't undo a tutor's choice unless another team has come to have more.
+pub proof fn a_pass_lasts(draft: Draft, team: TeamId, before: Seats, after: Seats) {
+  require draft.team_id == team and has_most(team, draft.maker_ids, after)
+  claim next_team(draft, before, after) == team
 }
 
 // How many of these students are on each team.

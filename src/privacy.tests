@@ -53,6 +53,7 @@ fn set_up_pair(name: Str) -> Customer {
   draft = author.client.post("/projects/1/works", work).int_at("id")
   edited = json.object().put("version", 1).put("title", "{name}'s plums").put("body", "In ink")
   _ = author.client.put("/works/{draft}", edited.finish())
+  _ = studio.pass_draft(draft, team)
   _ = say(tutor(), "/teams/{team}", "Well done, {name}")
   for list in [
     "/projects/1/works",
@@ -80,6 +81,7 @@ fn set_up_pair(name: Str) -> Customer {
       "/projects/:id/dissolve",
       "/projects/:id/combine",
       "/projects/:id/split",
+      "/works/:id/pass",
       "/works/:id/mark",
       "/works/:id/critiques",
       "/works/:id/feedback",

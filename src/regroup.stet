@@ -161,6 +161,18 @@ pub fn place_draft(tutor: Tutor, edit tx: Tx, id: WorkId, seats: Seats) {
   _ = place(edit tx, access.drafts_to_pass(tutor).where("id = {id}"), seats, seats)
 }
 
+// A tutor chooses among the teams that have the most of a draft's makers.
+pub fn settle_tie(tutor: Tutor, edit tx: Tx, draft: Draft, team_id: TeamId, seats: Seats) {
+  if not custody.has_most(team_id, draft.maker_ids, seats) {
+    fail error.conflict("that team doesn't have the most of its contributors", code: "not_most")
+  }
+
+  if team_id == draft.team_id { return }
+  tx.must_change(
+    "update {access.drafts_to_pass(tutor)} set team_id = {team_id} where id = {draft.id}"
+  )
+}
+
 fn place(
   edit tx: Tx,
   rows: Writable<Works, Everyone>,

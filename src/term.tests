@@ -261,10 +261,12 @@ fn Term.tutor_credit(edit self, edit project: Project) {
   }
 }
 
-// A team with one of the work's makers is the likelier choice. Some have ended, or are in the other
-// project.
+// A tied draft is the likelier choice, and so is a team with one of its makers. Some of the other
+// teams have ended, or are in the other project.
 fn Term.pass(edit self, edit project: Project) {
-  work = @pick_work(project)
+  drafts = project.works.filter(work => work.submitted_at is none)
+  tied = drafts.filter(draft => project.teams_with_most(draft).size > 1)
+  work = @pick(tied.repeat(3) + project.works)
   with_makers = work.maker_ids.filter_map(maker => project.team_id_of(maker))
   team_id = @pick(with_makers.repeat(6) + List.filled_by(8, id => id))
   reply = studio.pass_draft(work.id, team_id)
@@ -687,11 +689,13 @@ test "the rules hold through a long term of tutors' credits, which has every out
   })
 }
 
-// Credits and moves make the ties. As above, a change to the steps may call for other seeds.
+// Credits and regroupings make the ties. As above, a change to the steps may call for other seeds.
 test "the rules hold through a long term of passes, in which tutors settle several ties" {
   set_time_limit(5m)
-  seed = each(0, 1, 2)
-  steps = [Step.pass, Step.pass, Step.tutor_credit, Step.move].repeat(4) + Step.all
+  seed = each(2, 3, 5)
+  steps = [Step.pass, Step.tutor_credit].repeat(8)
+    + [Step.draft, Step.split, Step.move].repeat(3)
+    + Step.all
   with_class(class => {
     reach_midterm(class)
     add_second_project(class)

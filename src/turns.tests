@@ -36,6 +36,7 @@ const writes: List<Write> = [
     body: `{"team_id":1,"student_ids":[2],"name":"Gold"}`,
   },
   Write { by: :tutor, path: "/works/2/makers", body: `{"student_id":4}` },
+  Write { by: :tutor, path: "/works/2/pass", body: `{"team_id":1}` },
   Write { by: :tutor, method: "PUT", path: "/works/1/mark", body: `{"mark":70}` },
   Write { by: :tutor, path: "/works/1/critiques", body: `{}` },
   Write { by: :tutor, path: "/works/1/feedback", body: words },

@@ -8,6 +8,7 @@ import server/http { Created }
 import server/row
 import server/verbs { Verbs }
 import ./access { Bearer, Member, Student, Tutor, TutorOrStudent, Usage }
+import ./custody { Draft }
 import ./ids { PersonId, ProjectId, TeamId, WorkId }
 import ./inputs { Name, Paging }
 import ./projects
@@ -25,6 +26,7 @@ pub fn add_routes(edit router: http.Router<Bearer>) {
   router.read("GET /works/:id", show_work)
   router.change("PUT /works/:id", edit_draft)
   router.change("POST /works/:id/makers", add_maker)
+  router.change("POST /works/:id/pass", pass_draft)
   router.change("POST /works/:id/submit", submit)
 }
 
@@ -156,6 +158,14 @@ fn credit_teammate(student: Student, edit tx: Tx, id: WorkId, teammate: Credit) 
   }
 
   credit(student, edit tx, id, teammate.student_id)
+}
+
+data Pass is Json { team_id: TeamId }
+
+fn pass_draft(tutor: Tutor, edit tx: Tx, id: WorkId, to: Pass) {
+  Work { project_id, team_id, maker_ids, .. } = find_draft(tutor.as_member(), edit tx, id)
+  seats = projects.load_seats(edit tx, project_id)
+  regroup.settle_tie(tutor, edit tx, Draft { id, team_id, maker_ids }, to.team_id, seats)
 }
 
 data Submit is Json { version: Int }
