@@ -88,6 +88,36 @@ test "a credit takes a draft off the shelf, and its first maker's return doesn't
   })
 }
 
+test "a credit that passes a draft, or takes it off the shelf, says so, and so does its repeat" {
+  with_class(class => {
+    (held, shelved) = (class.draft([ann]), class.draft([flo]))
+    _ = (credit(held, cy), leave(flo))
+    for (id, passed) in [
+      (held, `{"passed_drafts":[{"work_id":1,"from_team_id":1,"to_team_id":2}]}`),
+      (shelved, `{"passed_drafts":[{"work_id":2,"from_team_id":null,"to_team_id":2}]}`),
+    ] {
+      keyed = tutor().with_header("idempotency-key", "k{id}")
+      for _ in 0..2 {
+        reply = credit(id, di, keyed)
+        expect reply.status() == 200 and reply.body == passed
+      }
+
+      expect credit(id, di).status() == 204
+    }
+  })
+}
+
+test "a credit that passes nothing gets a bare 204, and so does its repeat" {
+  with_class(class => {
+    id = class.draft([ann])
+    keyed = each(tutor(), class.by(ann)).with_header("idempotency-key", "k")
+    for _ in 0..2 {
+      reply = credit(id, bo, keyed)
+      expect reply.status() == 204 and reply.body == ""
+    }
+  })
+}
+
 test "a leaver's credit is refused before its body is read, even as a repeat" {
   with_class(class => {
     id = class.draft([ann])
