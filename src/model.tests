@@ -204,7 +204,7 @@ pub fn Project.settle(edit self, before: Project) {
 }
 
 data MovedStudent { student_id: Int, from_team_id: Int?, to_team_id: Int? }
-data PassedDraft { work_id: Int, from_team_id: Int?, to_team_id: Int? }
+pub data PassedDraft { work_id: Int, from_team_id: Int?, to_team_id: Int? }
 pub data Reassigned { critique_id: Int, from_critic_id: Int, to_critic_id: Int }
 pub data Repairs is Json { reassigned: List<Reassigned> = [], unrepaired_ids: List<Int> = [] }
 

@@ -3,7 +3,7 @@
 import json { Json }
 import random
 import server/scenarios { Reply, wait }
-import ./model { Critique, Project, Repairs, Report, Team, Work }
+import ./model { Critique, PassedDraft, Project, Repairs, Report, Team, Work }
 import ./studio { Class, User, ann, assign_to, bo, cy, di, ed, flo, say, tutor, with_class }
 
 with scenarios
@@ -114,6 +114,7 @@ data Term {
   dice: random.Rng,  // It chooses whom and what each step is about.
   projects: List<Project>,
   away: List<Int> = [],
+  announced: List<PassedDraft> = [],  // by the replies of the present step
 
   // Each student's feedback, and the teams that they've been on in each project. A none is a time
   // when they were away.
@@ -148,6 +149,23 @@ fn Term.tell(edit self, students: [Int], note: Note, reply: Reply) {
   for student in students { @told.get_or_insert(student, []).push(note) }
 }
 
+fn Term.note_announced(edit self, report: Str) {
+  @announced += json.decode<Report>(report).passed_drafts
+}
+
+// No draft changes hands without the caller's being told, unless that's just what they asked for.
+fn Term.check_announced(self, before: Project, after: Project) {
+  for work in before.works {
+    passed = PassedDraft {
+      work_id: work.id,
+      from_team_id: work.team_id,
+      to_team_id: after.work(work.id).team_id,
+    }
+
+    expect @announced.has(passed) == (passed.from_team_id != passed.to_team_id)
+  }
+}
+
 // The service has chosen this critic. They've only been on the team that submitted the work if
 // everyone else who could have been chosen has too. `team_ids` is what portfolios have to show.
 fn Term.check_choice(self, project: Project, work_id: Int, critic: Int) {
@@ -171,7 +189,7 @@ fn Term.move(edit self, edit project: Project) {
   reply = studio.move_student(student, team.id, project.id)
   if not is_done(reply, 200, not @away.has(student)) { return }
   project.seat(student, team.id)
-  settle(before, edit project, reply)
+  @settle(before, edit project, reply)
 }
 
 fn Term.dissolve(edit self, edit project: Project) {
@@ -189,7 +207,7 @@ fn Term.dissolve(edit self, edit project: Project) {
     }
   }
 
-  settle(before, edit project, reply)
+  @settle(before, edit project, reply)
 }
 
 fn Term.combine(edit self, edit project: Project) {
@@ -198,7 +216,7 @@ fn Term.combine(edit self, edit project: Project) {
   reply = studio.combine_teams(team.id, into.id, project.id)
   if not is_done(reply, 200, team.id != into.id) { return }
   for student in team.student_ids { project.seat(student, into.id) }
-  settle(before, edit project, reply)
+  @settle(before, edit project, reply)
 }
 
 fn Term.split(edit self, edit project: Project, name: Str) {
@@ -210,10 +228,11 @@ fn Term.split(edit self, edit project: Project, name: Str) {
   new_id = reply.int_at("moved_students.0.to_team_id")
   expect before.teams.all(older => older.id < new_id)
   for student in leavers { project.seat(student, new_id) }
-  settle(before, edit project, reply)
+  @settle(before, edit project, reply)
 }
 
-fn settle(before: Project, edit project: Project, reply: Reply) {
+fn Term.settle(edit self, before: Project, edit project: Project, reply: Reply) {
+  @note_announced(reply.body)
   check_regrouping(before, look(before.id))
   project.settle(before)
   expect json.decode<Report>(reply.body) == model.report(before, project)
@@ -253,6 +272,7 @@ fn Term.credit(edit self, edit project: Project) {
 fn Term.tutor_credit(edit self, edit project: Project) {
   (work, helper) = (@pick_work(project), @pick(@everyone() + [0, 1]))
   reply = studio.credit(work.id, helper)
+  if reply.status() == 200 { @note_announced(reply.body) }
   if is_done(reply, 204, work.submitted_at is none and project.students().has(helper)) {
     project.credit_by_tutor(work.id, helper)
   } else {
@@ -366,6 +386,7 @@ fn Term.note_teams(edit self) {
 // Every project is checked after each step, since a step in one mustn't disturb another.
 fn Term.play(edit self, step: Step, label: Str) {
   before = copy @projects
+  @announced.clear()
   match step {
     :enroll => @enroll(label)
     :leave => @leave()
@@ -388,6 +409,7 @@ fn Term.play(edit self, step: Step, label: Str) {
     }
 
     if step is :leave | :come_back | :pass { check_regrouping(was, seen) }
+    if step is not :pass { @check_announced(was, seen) }
     if step is not (:credit | :tutor_credit) { check_credit_is_earned(was, seen) }
     expect seen == Project { ..@projects[at], departures: [] }
   }
@@ -429,6 +451,7 @@ fn Term.come_back(edit self) {
 
 fn Term.settle_all(edit self, reply: Reply, reseat: fn(edit Project)) {
   expect reply.int_at("projects.size") == @projects.size
+  for at in 0..@projects.size { @note_announced(reply.json_at("projects.{at}")) }
   for at, edit project in @projects {
     before = copy project
     reseat(edit project)
