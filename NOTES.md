@@ -59,7 +59,7 @@ There are none.
 - Any tutor may credit any student who is in the class, on any draft, even a shelved one. It keeps its
   title, body and version. Crediting a contributor again changes nothing, and is refused if they've left.
 - A tutor's credit places that draft again, as rule 5 needs. So it passes to the student's team if that
-  now has more of its contributors than the team that held it. The reply doesn't say so.
+  now has more of its contributors than the team that held it.
 - Saving a draft with the same title and body isn't an edit. It earns no credit, and keeps the version.
 - A team holds "most of" a draft's contributors if it has at least as many as any other team.
 - If teams tie for a draft, it stays with its team if that's one of them. Otherwise it follows the

@@ -94,8 +94,9 @@ Send a bearer token, and JSON. A `?` marks an optional field.
 - A leaving or a return replies with `projects`, oldest first. Each has its `project_id` and what a
   regrouping replies, with null for no team. It can get 409 `has_left`, `not_left` or `last_student`.
 - A student who has left gets 403 `has_left` for whatever else a student could do.
-- A tutor's credit replies 204, even if it passes the draft to another team. Its refusals, in order,
-  are 404, 409 `submitted` and 409 `no_such_student`, which includes a student who has left.
+- A credit replies 204. But if a tutor's passes the draft or takes it off the shelf, it replies 200 with
+  `passed_drafts`, as a regrouping does. A tutor's refusals, in order, are 404, 409 `submitted` and 409
+  `no_such_student`, which includes a student who has left.
 - A pass replies 204, even if that team holds the draft already. Its refusals, in order, are 404, 409
   `submitted` and 409 `not_most`. That's for any id but that of a team with at least one of the draft's
   contributors, and as many as any other team.
@@ -173,7 +174,7 @@ build fails if any module but the one for marking uses it, but not if someone ad
 
 **Only tested:**
 - How ties are broken, which team a late or returning student or an unnamed member of a dissolved one
-  goes to, what a regrouping reports, and what a portfolio has.
+  goes to, what a regrouping or a credit reports, and what a portfolio has.
   Generated terms of up to 200 steps, with two projects and students who join, leave and return, are
   compared with a plain model.
 - Which critiques are shown on hold and refused with `on_hold`, and that a joining, a leaving or a

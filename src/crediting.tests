@@ -54,7 +54,7 @@ test "a credit passes the draft to a team that then has more of its makers, and 
       expect credit(id, student).status() == 204 and holder(id) == red
     }
 
-    expect credit(id, flo).status() == 204 and holder(id) == blue
+    expect credit(id, flo).status() == 200 and holder(id) == blue
     expect credit(id, di).status() == 204 and holder(id) == blue
     expect holder(other) == red and makers(other) == [ann]
 
@@ -72,7 +72,7 @@ test "a credit counts the teams of the draft's own project, and only makers who 
     _ = (leave(bo), leave(ed))
     for student in [cy, di] { _ = credit(id, student) }
     expect holder(id) == project.int_at("team_ids.0")
-    expect credit(id, flo).status() == 204 and holder(id) == project.int_at("team_ids.1")
+    expect credit(id, flo).status() == 200 and holder(id) == project.int_at("team_ids.1")
   })
 }
 
@@ -81,7 +81,7 @@ test "a credit takes a draft off the shelf, and its first maker's return doesn't
     id = class.draft([ann])
     _ = leave(ann)
     expect refusal(credit(id, ann)) == "409 no_such_student"
-    expect credit(id, cy).status() == 204 and holder(id) == green
+    expect credit(id, cy).status() == 200 and holder(id) == green
     expect class.by(di).put("/works/{id}", first_edit).status() == 200
     expect come_back(ann).json_at("projects.0.passed_drafts") == "[]"
     expect makers(id) == [ann, cy, di]
@@ -141,7 +141,7 @@ test "a credit and the passing of its draft are saved together, whatever fails" 
     saved = (makers(id), holder(id))
     expect saved == ([ann, cy], red) or saved == ([ann, cy, di], green)
 
-    expect credit(id, di).status() == 204
+    expect credit(id, di).status() == if saved.1 == red { 200 } else { 204 }
     expect makers(id) == [ann, cy, di] and holder(id) == green
   })
 }
@@ -150,7 +150,7 @@ test "when two teammates are credited at once, the draft passes to their team" {
   with_class(class => {
     id = class.draft([ann])
     statuses = simulate(only: [], () => tasks.map_index(2, at => credit(id, cy + at).status()))
-    expect statuses == [204, 204] and makers(id) == [ann, cy, di] and holder(id) == green
+    expect statuses.sorted() == [200, 204] and makers(id) == [ann, cy, di] and holder(id) == green
   })
 }
 
@@ -175,7 +175,7 @@ test "a shelved draft stays shelved if a student is credited on it as they leave
     _ = leave(ann)
     (credited, _) = simulate(only: [], () => tasks.all(() => credit(id, cy), () => leave(cy)))
     expect tutor().get("/works/{id}").json_at("team_id") == "null"
-    if credited.status() == 204 {
+    if credited.status() == 200 {
       expect makers(id) == [ann, cy]
     } else {
       expect refusal(credited) == "409 no_such_student" and makers(id) == [ann]

@@ -157,8 +157,8 @@ fn pass_drafts(
 }
 
 // For a draft that has gained a maker, who may be on another team.
-pub fn place_draft(tutor: Tutor, edit tx: Tx, id: WorkId, seats: Seats) {
-  _ = place(edit tx, access.drafts_to_pass(tutor).where("id = {id}"), seats, seats)
+pub fn place_draft(tutor: Tutor, edit tx: Tx, id: WorkId, seats: Seats) -> List<PassedDraft> {
+  place(edit tx, access.drafts_to_pass(tutor).where("id = {id}"), seats, seats)
 }
 
 // A tutor chooses among the teams that have the most of a draft's makers.

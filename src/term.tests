@@ -272,9 +272,11 @@ fn Term.credit(edit self, edit project: Project) {
 fn Term.tutor_credit(edit self, edit project: Project) {
   (work, helper) = (@pick_work(project), @pick(@everyone() + [0, 1]))
   reply = studio.credit(work.id, helper)
-  if reply.status() == 200 { @note_announced(reply.body) }
-  if is_done(reply, 204, work.submitted_at is none and project.students().has(helper)) {
-    project.credit_by_tutor(work.id, helper)
+  is_allowed = work.submitted_at is none and project.students().has(helper)
+  if is_allowed { project.credit_by_tutor(work.id, helper) }
+  is_passed = project.work(work.id).team_id != work.team_id
+  if is_done(reply, if is_passed { 200 } else { 204 }, is_allowed) {
+    if is_passed { @note_announced(reply.body) }
   } else {
     expect reply.text_at("code")
       == if work.submitted_at is none { "no_such_student" } else { "submitted" }

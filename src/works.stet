@@ -12,7 +12,7 @@ import ./custody { Draft }
 import ./ids { PersonId, ProjectId, TeamId, WorkId }
 import ./inputs { Name, Paging }
 import ./projects
-import ./regroup
+import ./regroup { PassedDraft }
 
 // A regrouping reads all of a project's works at once.
 const max_works_in_project = 2_000
@@ -128,15 +128,27 @@ fn edit_draft(student: Student, edit tx: Tx, id: WorkId, edited: Edit) -> Saved 
 
 data Credit is Json { student_id: PersonId }
 
-// This is for someone who helped at the easel, and not at the keyboard.
-fn add_maker(caller: TutorOrStudent, edit tx: Tx, id: WorkId, helper: Credit) {
-  match caller {
-    :tutor(tutor) => credit_any_student(tutor, edit tx, id, helper)
-    :student(student) => credit_teammate(student, edit tx, id, helper)
+data Credited is Json { passed_drafts: List<PassedDraft> = [] }
+
+// A plain http.Response would do, but its body isn't kept for a repeat.
+Credited is http.Reply {
+  fn respond(take self) -> http.Response {
+    if @passed_drafts.is_empty() { http.empty(204) } else { http.json(200, json.encode(self)) }
   }
 }
 
-fn credit_any_student(tutor: Tutor, edit tx: Tx, id: WorkId, helper: Credit) {
+// This is for someone who helped at the easel, and not at the keyboard.
+fn add_maker(caller: TutorOrStudent, edit tx: Tx, id: WorkId, helper: Credit) -> Credited {
+  match caller {
+    :tutor(tutor) => credit_any_student(tutor, edit tx, id, helper)
+    :student(student) => {
+      credit_teammate(student, edit tx, id, helper)
+      Credited {}
+    }
+  }
+}
+
+fn credit_any_student(tutor: Tutor, edit tx: Tx, id: WorkId, helper: Credit) -> Credited {
   draft = find_draft(tutor.as_member(), edit tx, id)
   seats = projects.load_seats(edit tx, draft.project_id)
   if not seats.has(helper.student_id) {
@@ -147,7 +159,7 @@ fn credit_any_student(tutor: Tutor, edit tx: Tx, id: WorkId, helper: Credit) {
     insert into {access.makers_of_drafts(tutor)} (work_id, student_id)
     values ({id}, {helper.student_id}) on conflict do nothing
     """)
-  regroup.place_draft(tutor, edit tx, id, seats)
+  Credited { passed_drafts: regroup.place_draft(tutor, edit tx, id, seats) }
 }
 
 fn credit_teammate(student: Student, edit tx: Tx, id: WorkId, teammate: Credit) {
