@@ -1,6 +1,7 @@
 import server/scenarios { Reply }
 import server/test_db
 import ./studio { add_person, ann, say, tutor, with_class }
+import ./turns { Write, with_each_write }
 
 with scenarios
 
@@ -17,6 +18,34 @@ test "a name, a title, a body or feedback with a NUL is refused by its field" {
     expect bad_field(class.by(ann).post(start, `{"title":"a\u0000b"}`)) == "title"
     expect bad_field(class.by(ann).post(start, `{"title":"Pears","body":"a\u0000b"}`)) == "body"
     expect bad_field(say(tutor(), "/students/{ann}", "a\0b")) == "text"
+    expect test_db.read_rows() == rows
+  })
+}
+
+// The body, once for each text in it, with that one replaced.
+fn with_each_text_as(body: Str, replacement: Str) -> List<Text> {
+  parts = body.split('"').list()
+  var bodies = List<Text>()
+  for at in 1..parts.size by 2 {
+    if parts[at + 1].starts_with(":") { continue }  // It's a field's name.
+    bodies.push([parts[..at].join(`"`), replacement, parts[at + 1..].join(`"`)].join(`"`))
+  }
+
+  bodies
+}
+
+test "in every text of every write, a NUL is refused by the field that a text that's too long is" {
+  with_each_write((write, user) => {
+    rows = test_db.read_rows()
+    expected = with_each_text_as(write.body, "a".repeat(4_001))
+      .map(body => bad_field(Write { ..write, body }.send(user.client)))
+
+    for text in [`\u0000`, `\u0000a`, `é\u0000é`, `a\u0000`] {
+      for at, body in with_each_text_as(write.body, text) {
+        expect bad_field(Write { ..write, body }.send(user.client)) == expected[at]
+      }
+    }
+
     expect test_db.read_rows() == rows
   })
 }

@@ -12,12 +12,12 @@ import ./studio {
 with scenarios
 
 // A write that succeeds if it's sent in `with_each_write`'s class.
-data Write { by: Role, method: Str = "POST", path: Str, body: Str }
+pub data Write { by: Role, method: Str = "POST", path: Str, body: Str }
 
 const words: Str = `{"text":"Too dark"}`
 
 // One for each route that writes.
-const writes: List<Write> = [
+pub const writes: List<Write> = [
   Write { by: :tutor, path: "/people", body: `{"name":"hal","role":"student"}` },
   Write { by: :tutor, path: "/people/3/token", body: `{}` },
   Write { by: :tutor, path: "/students/2/leave", body: `{}` },
@@ -42,7 +42,7 @@ const writes: List<Write> = [
   Write { by: :tutor, path: "/works/1/feedback", body: words },
   Write { by: :tutor, path: "/teams/1/feedback", body: words },
   Write { by: :tutor, path: "/students/2/feedback", body: words },
-  Write { by: :student, path: "/projects/1/works", body: `{"title":"Plums"}` },
+  Write { by: :student, path: "/projects/1/works", body: `{"title":"Plums","body":""}` },
   Write {
     by: :student,
     method: "PUT",
@@ -54,10 +54,10 @@ const writes: List<Write> = [
   Write { by: :student, path: "/critiques/1/feedback", body: words },
 ]
 
-fn Write.send(self, client: TestClient) -> Reply { client.call(@method, @path, @body) }
+pub fn Write.send(self, client: TestClient) -> Reply { client.call(@method, @path, @body) }
 
 // Work 1 is a sketch that Ann is to critique, and work 2 is her draft. Student 8 has left.
-fn with_each_write(by: [Role] = Role.all, scene: fn(Write, User)) {
+pub fn with_each_write(by: [Role] = Role.all, scene: fn(Write, User)) {
   chosen = writes.filter(write => by.has(write.by))
   write = chosen[each(0..chosen.size)]
   with_class(class => {
