@@ -108,7 +108,7 @@ Send a bearer token, and JSON. A `?` marks an optional field.
   was over 1 MiB, it gets 409 `already_done`.
 - The quotas are 500 students, counting those who have left, 2,000 works in a project, of which a
   student can start 100, and 5 critiques of a work. A name or a title has up to 100 characters, and
-  any other text 4,000.
+  any other text 4,000. One that's longer, or has a NUL character, gets 400 with the `field`.
 - Writes run one at a time. At those quotas, a regrouping holds up the others for up to about 3 s. A
   joining can take that long for each project, though 0.1 to 0.5 s is more usual for a full one. There's
   no quota of projects, but a request ends after 30 s. So a student could join 40 full projects with

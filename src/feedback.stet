@@ -11,6 +11,7 @@ import server/verbs { Verbs }
 import ./access { Bearer, Student, Tutor, Writer }
 import ./critiques
 import ./ids { CritiqueId, FeedbackId, PersonId, TeamId, WorkId }
+import ./inputs { Storable }
 import ./works
 
 pub fn add_routes(edit router: http.Router<Bearer>) {
@@ -20,7 +21,7 @@ pub fn add_routes(edit router: http.Router<Bearer>) {
   router.change("POST /students/:id/feedback", give_to_student)
 }
 
-type Words = Text
+type Words = Storable
   where it.char_count() <= 4_000 and not unicode.trim(it).is_empty(),
     "must have 1 to 4,000 characters, and not be blank"
 

@@ -2,7 +2,10 @@
 import unicode
 import server/owned
 
-pub type Name = Text
+// Postgres can't store a NUL, and its refusal wouldn't say which field had one.
+pub type Storable = Text where not it.has('\0'), "can't have a NUL character"
+
+pub type Name = Storable
   where it.char_count() <= 100 and not unicode.trim(it).is_empty(),
     "must have 1 to 100 characters, and not be blank"
 

@@ -10,7 +10,7 @@ import server/verbs { Verbs }
 import ./access { Bearer, Member, Student, Tutor, TutorOrStudent, Usage }
 import ./custody { Draft }
 import ./ids { PersonId, ProjectId, TeamId, WorkId }
-import ./inputs { Name, Paging }
+import ./inputs { Name, Paging, Storable }
 import ./projects
 import ./regroup { PassedDraft }
 
@@ -81,7 +81,7 @@ pub fn find_submitted(tutor: Tutor, edit tx: Tx, id: WorkId) -> Work {
 
 // ## Drafts
 
-type Body = Text where it.char_count() <= 4_000
+type Body = Storable where it.char_count() <= 4_000
 
 data NewDraft is Json { title: Name, body: Body = "" }
 data Saved is Json, Row { id: WorkId, version: Int }
