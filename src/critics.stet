@@ -6,7 +6,7 @@ import ./seating { Seats }
 pub data Critique is Row { id: CritiqueId, critic_id: PersonId, is_written: Bool }
 pub data Submission { team_id: TeamId, author_ids: List<PersonId>, critiques: List<Critique> }
 
-// Each student with each of a project's teams that they're on, or have ever been on.
+// Students, each with a team that they're on or have ever been on.
 pub type Stays = Set<(PersonId, TeamId)>
 
 // How many of a project's critiques each student has, written or not.

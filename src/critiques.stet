@@ -73,7 +73,7 @@ fn assign(tutor: Tutor, edit tx: Tx, id: WorkId, new: NewAssignment) -> Created<
   critic_id = new.critic_id
     else submission.choose_critic(
       seats,
-      load_stays(tutor, edit tx, work.project_id),
+      load_stays(tutor, edit tx, [team_id]),
       load_loads(tutor, edit tx, work.project_id),
     )
     else fail error.conflict("no student can critique this work", code: "no_critic")
@@ -105,13 +105,14 @@ pub fn load_loads(tutor: Tutor, edit tx: Tx, project_id: ProjectId) -> Loads {
 
 data Stay is Row { student_id: PersonId, team_id: TeamId }
 
-// These are the teams that portfolios show.
-pub fn load_stays(tutor: Tutor, edit tx: Tx, project_id: ProjectId) -> Stays {
+// Everyone whose portfolio shows one of these teams.
+pub fn load_stays(tutor: Tutor, edit tx: Tx, team_ids: List<TeamId>) -> Stays {
+  if team_ids.is_empty() { return Set() }
   stays = tx.all<Stay>("""
-    select student_id, team_id from {access.seats()} where project_id = {project_id}
+    select student_id, team_id from {access.seats()} where team_id = any({team_ids})
     union
     select student_id, team_id from {access.departures_for_tutor(tutor)}
-    where team_id in (select team.id from {access.teams()} where team.project_id = {project_id})
+    where team_id = any({team_ids})
     """)
 
   Set.of(stays.map(stay => (stay.student_id, stay.team_id)))

@@ -230,8 +230,11 @@ pub fn repair_every_project(tutor: Tutor, edit tx: Tx) -> Repairs {
 
 fn repair_critiques(tutor: Tutor, edit tx: Tx, id: ProjectId, seats: Seats) -> Repairs {
   var repairs = Repairs {}, loads = critiques.load_loads(tutor, edit tx, id)
-  stays = critiques.load_stays(tutor, edit tx, id)
-  for before in load_critiqued(tutor, edit tx, id) {
+  broken = load_critiqued(tutor, edit tx, id)
+    .filter(work => work.critiques.any(critique => work.needs_new_critic(critique, seats)))
+
+  stays = critiques.load_stays(tutor, edit tx, Set.of(broken.map(work => work.team_id)).keys())
+  for before in broken {
     var work = copy before
     work.repair(seats, stays, edit loads)
 

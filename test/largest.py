@@ -158,6 +158,45 @@ def check_crediting(server, students):
     assert credited["team_id"] == (away if len(others) > len(makers) else home)
 
 
+def check_passing(server, students):
+    """Half of the class is on each of two teams, and all of it made a draft of a full project."""
+    halves = [students[:STUDENTS // 2], students[STUDENTS // 2:]]
+    project, (home, away) = start_project(server, halves)
+    fill_with_drafts(project, home, students[:MAKERS])
+    path = f"/projects/{project}/works?limit=2"
+    first = server.ok("GET", path)["items"][0]["id"]
+    run_sql(f"insert into maker select {first}, unnest(array{students[MAKERS:]})")
+
+    draft, untouched = server.ok("GET", path)["items"]
+    timed(server, "POST", f"/works/{first}/pass", {"team_id": away})
+    passed, second = server.ok("GET", path)["items"]
+    assert passed == dict(draft, team_id=away, team_name=passed["team_name"]) and second == untouched
+
+
+def check_former_teammates(server, students):
+    """All but five of the eligible have been on the works' team, and everyone on 500 that have ended."""
+    makers, rest = students[:MAKERS], students[MAKERS:]
+    critics, others = rest[:CRITIQUES], rest[CRITIQUES:]
+    strangers = others[-CRITIQUES:]
+    project, (home, critical, _) = start_project(server, [makers, critics, others])
+    fill_with_critiques(project, home, makers, critics[1:])
+    run_sql(f"""
+        with ended as (
+          insert into team (project_id, name) select {project}, n from generate_series(1, 500) n returning id)
+        insert into departure (student_id, team_id) select unnest(array{students}), id from ended;
+        insert into departure (student_id, team_id)
+        select unnest(array{others[:-CRITIQUES]}::bigint[]), {home};
+        analyze team, departure""")
+
+    both = {"team_id": critical, "into_team_id": home}
+    reassigned = timed(server, "POST", f"/projects/{project}/combine", both)["critiques"]["reassigned"]
+    assert len(reassigned) == WORKS * (CRITIQUES - 1)
+    assert {repair["to_critic_id"] for repair in reassigned} == set(strangers)
+
+    work = server.ok("GET", f"/projects/{project}/works?limit=1")["items"][0]["id"]
+    assert timed(server, "POST", f"/works/{work}/critiques", {})["critic_id"] in strangers
+
+
 with serve() as server:
     students = [server.enroll(f"Student {n}") for n in range(STUDENTS - 1)]
     students.append(check_last_to_join(server, students))
@@ -171,3 +210,5 @@ with serve() as server:
     check_leaving(server, students)
     check_shelving(server, students, token)
     check_crediting(server, students)
+    check_passing(server, students)
+    check_former_teammates(server, students)
