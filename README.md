@@ -55,6 +55,18 @@ an earlier build gave person 1 gets 401. Stop those builds, since they'd still g
 Builds from before students could leave won't start once this one has migrated the database. Stop any
 that are still running before you record a leaving, since they'd still let that student in.
 
+### After a leak, or when a tutor goes
+
+Replacing a tutor's token, or changing `ADMIN_TOKEN`, doesn't end the tokens that they fetched for
+others, and no route shows who fetched one. So the admin should do these in order:
+1. If they had `ADMIN_TOKEN`, change it and restart every copy of the server. Then replace every other
+   tutor's token. If they only had a tutor's token, replace that one.
+2. Check `GET /people` for anyone they added. Nobody can be removed, so replace the token of an unwanted
+   tutor, or of one who has gone, and give it to nobody. Record an unwanted student as having left.
+3. Replace every student's token, even if they've left. This comes last, since a tutor who can still
+   sign in could fetch them again.
+4. Check the teams, marks, credits, critiques and feedback for changes that nobody meant.
+
 ## Routes
 
 Send a bearer token, and JSON. A `?` marks an optional field.
@@ -115,6 +127,13 @@ Send a bearer token, and JSON. A `?` marks an optional field.
   8,000 critiques on hold in each, but not 70. The same limit applies to a leaving or a return,
   which took 11 s to hand on 2,000 critiques in each of 40 full projects.
 - There's no rate limit, since students are known by name and a tutor can replace their token.
+
+## Limits
+
+- A credit needs no consent, and can't be undone. An edit keeps no earlier text. No draft can be
+  removed, even from a full project.
+- Moving a student back doesn't return a critique that was handed on.
+- Writes that are queued can delay reads, and a server that's frozen can hold up another's writes.
 
 NOTES.md has the rules, and what was decided where the spec is silent.
 

@@ -1,5 +1,9 @@
 # Reviews
 
+The owner has answered every question below. The first review's item 1, and the second's items 1 and 4,
+have been mended, and a tutor can now pass back the draft in its item 3. The rest stay as they are, and
+README.md gives their limits.
+
 ## 2027-01-09, at e554507
 **No bug was found.**
 
