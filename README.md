@@ -148,15 +148,15 @@ NOTES.md has the rules, and what was decided where the spec is silent.
 - A draft is shelved exactly when none of its contributors is on a team. Otherwise it goes to a team
   that has one of them, and no team has more. Unless a tutor passes it, it only goes from one team to
   another that has more.
-- A tutor's pass is accepted for exactly the teams that have one of the draft's contributors, and as many
-  as any other. Placing the draft again leaves it there for as long as that's so. It's only tested that
-  a pass changes nothing but the draft's team.
+- The check of a tutor's pass accepts exactly the teams that have one of the draft's contributors,
+  and as many as any other. Placing the draft again leaves it there for as long as that's so. It's only
+  tested that the route makes that check, and changes nothing but the draft's team.
 - Repairing a work's critiques leaves valid and written ones alone, and drops none. A new critic is on
   a team, and is never an author, an author's teammate, or that work's critic already. An invalid
   critique is only left on hold if nobody can take it over then.
-- The critic that's chosen, for a repair or a new critique, has only been on the team that submitted
-  the work if every eligible student has. No eligible student in the same group has fewer critiques.
-  Finding who has been on that team, and counting their critiques, is only tested.
+- Choosing a critic, and repairing a work's critiques, only takes someone who has been on the team that
+  submitted the work if every eligible student has. Finding who has been on that team is only tested,
+  and so is that the least busy of those who remain gets each critique.
 
 A joining, a leaving, a return and a tutor's credit use the same functions for drafts or critiques. But
 the proofs stop at those functions. It's only tested that each route calls them for every draft and
@@ -193,14 +193,15 @@ build fails if any module but the one for marking uses it, but not if someone ad
 
 **Only tested:**
 - How ties are broken, which team a late or returning student or an unnamed member of a dissolved one
-  goes to, what a regrouping or a credit reports, and what a portfolio has.
-  Generated terms of up to 200 steps, with two projects and students who join, leave and return, are
-  compared with a plain model.
+  goes to, which eligible critic is chosen, what a regrouping or a credit reports, and what a portfolio
+  has. Generated terms of up to 200 steps, with two projects and students who join, leave and return,
+  are compared with a plain model.
 - Which critiques are shown on hold and refused with `on_hold`, and that a joining, a leaving or a
   return repairs and reports every project. The generated terms cover those too.
 - Who may see or do what, on every route, including what a student who has left is refused.
 - Who is credited for a draft, whom a student or a tutor may credit, and that the last student can't
   leave.
+- That a NUL in any text of any write is refused by its field.
 - That the times in a portfolio are in the order in which things were saved.
 - That a student's replies don't depend on a classmate's marks or feedback. One scene is played with
   and without them, and the replies are compared byte for byte. That leaves out timing, and one thing

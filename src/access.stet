@@ -173,6 +173,8 @@ pub fn sign_in(request: http.SignInRequest, admin_token: keys.Key) -> auth.SignI
 }
 
 fn find_bearer(take token_hash: [u8; 32]) -> auth.LookupResult<Bearer> {
+  claim if succeeds and result is :found(bearer, _) { bearer.person_id != PersonId(1) }
+
   owner = People.whole().find_by_token<TokenOwner>("token_hash", token_hash) else return :unknown
 
   // An earlier build may have given person 1 a token.
