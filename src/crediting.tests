@@ -4,17 +4,15 @@ import server/scenarios { wait }
 import server/test_db
 import ./studio {
   ann, blue, bo, come_back, credit, cy, di, ed, enroll, flo, green, holder, leave, makers,
-  move_student, red, refusal, start_project, tutor, with_class,
+  move_student, red, refusal, revise, start_project, tutor, with_class,
 }
 
 with scenarios
 
-const first_edit: Str = `{"version":1,"title":"Plums","body":"In charcoal"}`
-
 test "any tutor credits a student from any team, and only the draft's makers change" {
   with_class(class => {
     id = class.draft([ann])
-    expect class.by(ann).put("/works/{id}", first_edit).int_at("version") == 2
+    expect revise(class.by(ann), id, title: "Plums", body: "In charcoal").int_at("version") == 2
     expected = tutor().get("/works/{id}").body.replace(`"maker_ids":[2]`, `"maker_ids":[2,4]`)
     expect credit(id, cy, enroll("tess", "tutor").client).status() == 204
     expect class.by(cy).get("/works/{id}").body == expected
@@ -82,7 +80,7 @@ test "a credit takes a draft off the shelf, and its first maker's return doesn't
     _ = leave(ann)
     expect refusal(credit(id, ann)) == "409 no_such_student"
     expect credit(id, cy).status() == 200 and holder(id) == green
-    expect class.by(di).put("/works/{id}", first_edit).status() == 200
+    expect revise(class.by(di), id, title: "Plums", body: "In charcoal").status() == 200
     expect come_back(ann).json_at("projects.0.passed_drafts") == "[]"
     expect makers(id) == [ann, cy, di]
   })

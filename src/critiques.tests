@@ -1,13 +1,11 @@
 import tasks
 import server/scenarios
 import ./studio {
-  ann, assign_to, blue, bo, combine_teams, critic_ids, cy, di, ed, enroll, flo, green, held_ids,
-  mark, move_student, red, say, split_team, start_project, tutor, with_class,
+  ann, assign_anyone, assign_to, blue, bo, combine_teams, critic_ids, cy, di, ed, enroll, flo,
+  green, held_ids, mark, move_student, red, say, split_team, start_project, with_class,
 }
 
 with scenarios
-
-fn assign_anyone(work: Int) -> scenarios.Reply { tutor().post("/works/{work}/critiques", "\{}") }
 
 test "a critic can't be an author, an author's teammate, a tutor or its critic already" {
   with_class(class => {

@@ -2,8 +2,8 @@ import tasks
 import server/scenarios
 import server/test_db
 import ./studio {
-  ann, assign_to, blue, bo, combine_teams, critic_ids, cy, di, ed, green, move_student, red, say,
-  split_team, tutor, with_class,
+  ann, assign_to, blue, bo, combine_teams, critic_ids, cy, di, ed, green, move_student, red,
+  refusal, say, split_team, tutor, with_class,
 }
 
 with scenarios
@@ -77,8 +77,7 @@ test "a critique on hold can't be written until its critic is parted from the au
     _ = assign_to(cy, class.sketch([ann]))
     _ = (combine_teams(blue, red), combine_teams(green, red))
     rows = test_db.read_rows()
-    refusal = say(class.by(cy), "/critiques/1", "Perfect")
-    expect refusal.status() == 409 and refusal.text_at("code") == "on_hold"
+    expect refusal(say(class.by(cy), "/critiques/1", "Perfect")) == "409 on_hold"
     expect say(class.by(di), "/critiques/1", "Perfect").status() == 404
     expect test_db.read_rows() == rows
 

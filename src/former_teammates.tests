@@ -2,22 +2,18 @@
 import sql
 import server/scenarios
 import ./studio {
-  add_person, ann, assign_to, blue, bo, come_back, critic_ids, cy, di, ed, flo, green, leave,
-  move_student, red, tutor, with_class, with_old_database,
+  add_person, ann, assign_anyone, assign_to, blue, bo, come_back, critic_ids, cy, di, ed, flo,
+  green, leave, move_student, red, with_class, with_old_database,
 }
 
 with scenarios
-
-fn choose_critic(work: Int) -> Int {
-  tutor().post("/works/{work}/critiques", "\{}").int_at("critic_id")
-}
 
 test "the service chooses a former teammate last, however busy the others are" {
   with_class(class => {
     (id, other) = (class.sketch([ann]), class.sketch([ann]))
     _ = move_student(bo, green)
     for critic in [cy, di, ed, flo] { expect assign_to(critic, other).status() == 201 }
-    for critic in [cy, di, ed, flo, bo] { expect choose_critic(id) == critic }
+    for critic in [cy, di, ed, flo, bo] { expect assign_anyone(id).int_at("critic_id") == critic }
   })
 }
 
@@ -43,7 +39,7 @@ test "someone who is on the submitting team now has been on it, even if they cam
   with_class(class => {
     id = class.sketch([ann])
     _ = (move_student(cy, red), move_student(ann, blue))
-    for critic in [di, bo, cy] { expect choose_critic(id) == critic }
+    for critic in [di, bo, cy] { expect assign_anyone(id).int_at("critic_id") == critic }
   })
 }
 
@@ -52,7 +48,7 @@ test "it's only the team that submitted the work that counts" {
     id = class.draft([ann])
     _ = (move_student(ann, green), move_student(cy, blue))
     expect class.submit(ann, id).status() == 204
-    for critic in [bo, ed, flo, cy] { expect choose_critic(id) == critic }
+    for critic in [bo, ed, flo, cy] { expect assign_anyone(id).int_at("critic_id") == critic }
   })
 }
 
@@ -73,6 +69,6 @@ const before_upgrade: Sql = """
 test "a stay that an earlier build saved counts, and a joining's repair passes over it" {
   with_old_database(migrations: 42, rows: before_upgrade, () => {
     expect add_person("di").int_at("critiques.reassigned.0.to_critic_id") == di
-    expect choose_critic(1) == bo
+    expect assign_anyone(1).int_at("critic_id") == bo
   })
 }

@@ -1,6 +1,6 @@
 import server/scenarios { Reply }
 import server/test_db
-import ./studio { add_person, ann, say, tutor, with_class }
+import ./studio { add_person, ann, enroll, say, tutor, with_class }
 import ./turns { Write, with_each_write }
 
 with scenarios
@@ -12,12 +12,13 @@ fn bad_field(reply: Reply) -> Text {
 
 test "a name, a title, a body or feedback with a NUL is refused by its field" {
   with_class(class => {
+    caller = each(tutor(), enroll("tess", "tutor").client)
     rows = test_db.read_rows()
     start = `/projects/1/works`
-    expect bad_field(add_person("a\0b")) == "name"
+    expect bad_field(add_person("a\0b", "student", caller)) == "name"
     expect bad_field(class.by(ann).post(start, `{"title":"a\u0000b"}`)) == "title"
     expect bad_field(class.by(ann).post(start, `{"title":"Pears","body":"a\u0000b"}`)) == "body"
-    expect bad_field(say(tutor(), "/students/{ann}", "a\0b")) == "text"
+    expect bad_field(say(caller, "/students/{ann}", "a\0b")) == "text"
     expect test_db.read_rows() == rows
   })
 }

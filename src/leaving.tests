@@ -3,7 +3,7 @@ import server/scenarios
 import server/test_db
 import ./studio {
   add_person, ann, assign_to, blue, bo, combine_teams, critic_ids, cy, di, dissolve_team, ed,
-  enroll, flo, green, held_ids, leave, mark, move_student, red, refusal, say, split_team,
+  enroll, flo, green, held_ids, leave, mark, move_student, red, refusal, revise, say, split_team,
   start_project, teams, tutor, with_class, with_server,
 }
 
@@ -76,7 +76,7 @@ test "a draft is shelved when its last contributor leaves, and its old team lose
     expect leave(ann).json_at("projects.0.passed_drafts")
       == `[{"work_id":1,"from_team_id":1,"to_team_id":null}]`
     expect class.by(bo).get("/projects/1/works").int_at("items.size") == 0
-    expect class.by(bo).put("/works/{id}", `{"version":1,"title":"Mine","body":""}`).status() == 404
+    expect revise(class.by(bo), id, title: "Mine").status() == 404
     expect class.submit(bo, id).status() == 404
 
     expect combine_teams(red, green).json_at("passed_drafts") == "[]"

@@ -84,7 +84,7 @@ pub fn Project.works_seen_by(self, student: Int) -> List<Work> {
 }
 
 // The status that refuses this student any change to the work, if one does.
-pub fn Project.refusal_to_change(self, student: Int, work: Work) -> Int? {
+pub fn Project.status_refusing_change(self, student: Int, work: Work) -> Int? {
   if not @students().has(student) { return 403 }
   if not @can_see(student, work) { return 404 }
   if work.submitted_at is not none { return 409 }
@@ -92,8 +92,8 @@ pub fn Project.refusal_to_change(self, student: Int, work: Work) -> Int? {
 }
 
 // Only a maker may submit a draft, or credit a teammate.
-pub fn Project.refusal_as_maker(self, student: Int, work: Work) -> Int? {
-  @refusal_to_change(student, work) else if work.maker_ids.has(student) { none } else { 403 }
+pub fn Project.status_refusing_maker(self, student: Int, work: Work) -> Int? {
+  @status_refusing_change(student, work) else if work.maker_ids.has(student) { none } else { 403 }
 }
 
 pub fn Work.credit(edit self, student: Int) {

@@ -4,12 +4,10 @@ import server/scenarios { wait }
 import server/test_db
 import ./studio {
   Class, ann, blue, bo, combine_teams, credit, cy, di, ed, enroll, flo, green, holder, leave,
-  makers, move_student, pass_draft, red, refusal, start_project, tutor, with_class,
+  makers, move_student, pass_draft, red, refusal, revise, start_project, tutor, with_class,
 }
 
 with scenarios
-
-const first_edit: Str = `{"version":1,"title":"Plums","body":"In charcoal"}`
 
 // Red holds it, and Green has as many of its makers.
 fn tied_draft(class: Class) -> Int {
@@ -23,12 +21,12 @@ test "any tutor gives a draft back after a mistaken move, and only its team chan
     (id, other) = (tied_draft(class), tied_draft(class))
     before = tutor().get("/works/{id}").body
     _ = (move_student(ann, green), move_student(ann, red))
-    expect refusal(class.by(ann).put("/works/{id}", first_edit)) == "403 other_team"
+    expect refusal(revise(class.by(ann), id, title: "Plums")) == "403 other_team"
 
     expect pass_draft(id, red, enroll("tess", "tutor").client).status() == 204
     expect tutor().get("/works/{id}").body == before and holder(other) == green
-    expect refusal(class.by(cy).put("/works/{id}", first_edit)) == "403 other_team"
-    expect class.by(ann).put("/works/{id}", first_edit).status() == 200
+    expect refusal(revise(class.by(cy), id, title: "Plums")) == "403 other_team"
+    expect revise(class.by(ann), id, title: "Plums").status() == 200
   })
 }
 

@@ -1,7 +1,7 @@
 import tasks
 import server/scenarios { anonymous, wait }
 import server/test_db
-import ./studio { User, enroll, tutor, with_server, with_token }
+import ./studio { User, enroll, refusal, tutor, with_server, with_token }
 
 with scenarios
 
@@ -25,12 +25,12 @@ test "a tutor who isn't the admin can't add a tutor, or get another tutor's toke
     admin = User { id: 1, client: tutor() }
     rows = test_db.read_rows()
     keyed = tess.client.with_header("idempotency-key", "k")
-    for refusal in [
+    for reply in [
       studio.add_person("vic", "tutor", keyed),
       tess.client.post("/people/{uma.id}/token", ""),
       tess.client.post("/people/{admin.id}/token", ""),
     ] {
-      expect refusal.status() == 403 and refusal.text_at("code") == "admin_only"
+      expect refusal(reply) == "403 admin_only"
     }
 
     expect test_db.read_rows() == rows
@@ -49,7 +49,7 @@ test "the admin adds tutors and replaces anyone else's token" {
     }
 
     expect admin.post("/people/99/token", "").status() == 404
-    expect studio.refusal(admin.post("/people/1/token", "")) == "409 admin_token"
+    expect refusal(admin.post("/people/1/token", "")) == "409 admin_token"
   })
 }
 

@@ -3,7 +3,8 @@ import server/access_test { Customer }
 import server/request_search
 import server/scenarios
 import ./studio {
-  assign_to, enroll, dissolve_team, mark, move_student, red, say, split_team, tutor, with_server,
+  assign_to, dissolve_team, enroll, mark, move_student, red, revise, say, split_team, tutor,
+  with_server,
 }
 
 with scenarios
@@ -51,8 +52,7 @@ fn set_up_pair(name: Str) -> Customer {
   }
 
   draft = author.client.post("/projects/1/works", work).int_at("id")
-  edited = json.object().put("version", 1).put("title", "{name}'s plums").put("body", "In ink")
-  _ = author.client.put("/works/{draft}", edited.finish())
+  _ = revise(author.client, draft, title: "{name}'s plums", body: "In ink")
   _ = studio.pass_draft(draft, team)
   _ = say(tutor(), "/teams/{team}", "Well done, {name}")
   for list in [

@@ -3,7 +3,7 @@
 import server/scenarios { Reply, TestClient }
 import server/two_worlds
 import ./studio {
-  ann, assign_to, blue, bo, cy, ed, mark, move_student, red, say, tutor, with_server,
+  ann, assign_to, blue, bo, cy, ed, mark, move_student, red, revise, say, tutor, with_server,
 }
 
 with scenarios
@@ -35,9 +35,7 @@ test "nobody can tell that a classmate has a mark or feedback" {
     // Bo joins her team and her draft, and Cy critiques her sketch. Both then get what's theirs.
     expect move_student(bo, red).status() == 200 and class.credit(ann, draft, bo).status() == 204
     for outsider in [bo, cy] {
-      for work in [sketch, draft] {
-        _ = class.by(outsider).put("/works/{work}", `{"version":1,"title":"Plums","body":""}`)
-      }
+      for work in [sketch, draft] { _ = revise(class.by(outsider), work, title: "Plums") }
     }
 
     expect say(class.by(cy), "/critiques/2", "Too light").status() == 201

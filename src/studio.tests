@@ -95,6 +95,18 @@ pub fn Class.draft(self, teammates: [Int], project: Int = 1) -> Int {
   id
 }
 
+// Saves the draft. Whichever of its title and body isn't given is as `draft` started it.
+pub fn revise(
+  editor: TestClient,
+  work: Int,
+  title: Str = "Pears",
+  body: Str = "",
+  version: Int = 1,
+) -> Reply {
+  edited = json.object().put("version", version).put("title", title).put("body", body)
+  editor.put("/works/{work}", edited.finish())
+}
+
 pub fn credit(work: Int, student: Int, caller: TestClient = tutor()) -> Reply {
   caller.post("/works/{work}/makers", json.object().put("student_id", student).finish())
 }
@@ -128,12 +140,22 @@ pub fn mark(work: Int, points: Int) -> Reply {
   tutor().put("/works/{work}/mark", json.object().put("mark", points).finish())
 }
 
-pub fn assign_to(critic: Int, work: Int) -> Reply {
-  tutor().post("/works/{work}/critiques", json.object().put("critic_id", critic).finish())
+pub fn assign_to(critic: Int, work: Int, caller: TestClient = tutor()) -> Reply {
+  caller.post("/works/{work}/critiques", json.object().put("critic_id", critic).finish())
 }
 
-pub fn move_student(student: Int, team: Int, project: Int = 1) -> Reply {
-  tutor().post("/projects/{project}/move", json.encode(Move { student_id: student, team_id: team }))
+// The service chooses the critic.
+pub fn assign_anyone(work: Int, caller: TestClient = tutor()) -> Reply {
+  caller.post("/works/{work}/critiques", "\{}")
+}
+
+pub fn move_student(
+  student: Int,
+  team: Int,
+  project: Int = 1,
+  caller: TestClient = tutor(),
+) -> Reply {
+  caller.post("/projects/{project}/move", json.encode(Move { student_id: student, team_id: team }))
 }
 
 data Move is Json { student_id: Int, team_id: Int }

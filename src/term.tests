@@ -4,7 +4,9 @@ import json { Json }
 import random
 import server/scenarios { Reply, wait }
 import ./model { Critique, PassedDraft, Project, Repairs, Report, Team, Work }
-import ./studio { Class, User, ann, assign_to, bo, cy, di, ed, flo, say, tutor, with_class }
+import ./studio {
+  Class, User, ann, assign_anyone, assign_to, bo, cy, di, ed, flo, say, tutor, with_class,
+}
 
 with scenarios
 
@@ -250,10 +252,10 @@ fn Term.revise(edit self, edit project: Project, words: Text) {
   work = @pick_work(project)
   student = @pick_student(project, work)
   (title, body) = (@pick([work.title, words]), @pick([work.body, words]))
-  edited = json.object().put("version", work.version).put("title", title).put("body", body).finish()
-  refusal = project.refusal_to_change(student, work)
-  expect @class.by(student).put("/works/{work.id}", edited).status() == (refusal else 200)
-  if refusal is not none or (title, body) == (work.title, work.body) { return }
+  reply = studio.revise(@class.by(student), work.id, title, body, work.version)
+  refused_with = project.status_refusing_change(student, work)
+  expect reply.status() == (refused_with else 200)
+  if refused_with is not none or (title, body) == (work.title, work.body) { return }
   project.work(work.id) = Work { ..work, title, body, version: work.version + 1 }
   project.work(work.id).credit(student)
 }
@@ -261,7 +263,7 @@ fn Term.revise(edit self, edit project: Project, words: Text) {
 fn Term.credit(edit self, edit project: Project) {
   work = @pick_work(project)
   (student, helper) = (@pick_student(project, work), @pick_student(project, work))
-  status = project.refusal_as_maker(student, work)
+  status = project.status_refusing_maker(student, work)
     else if project.team_id_of(helper) == work.team_id { 204 } else { 409 }
 
   expect @class.credit(student, work.id, helper).status() == status
@@ -302,9 +304,9 @@ fn Term.pass(edit self, edit project: Project) {
 fn Term.submit(edit self, edit project: Project) {
   work = @pick_work(project)
   student = @pick_student(project, work)
-  refusal = project.refusal_as_maker(student, work)
-  expect @class.submit(student, work.id, work.version).status() == (refusal else 204)
-  if refusal is not none { return }
+  refused_with = project.status_refusing_maker(student, work)
+  expect @class.submit(student, work.id, work.version).status() == (refused_with else 204)
+  if refused_with is not none { return }
   project.work(work.id).submitted_at = tutor().get("/works/{work.id}").text_at("submitted_at")
 }
 
@@ -319,12 +321,7 @@ fn Term.mark(edit self, edit project: Project) {
 fn Term.assign(edit self, edit project: Project) {
   work = @pick_work(project, is_submitted: true)
   named = @pick([some(@pick(@everyone())), none])
-  reply = if named is some(student) {
-    assign_to(student, work.id)
-  } else {
-    tutor().post("/works/{work.id}/critiques", "\{}")
-  }
-
+  reply = if named is some(student) { assign_to(student, work.id) } else { assign_anyone(work.id) }
   if named is none and reply.status() == 201 {
     @check_choice(project, work.id, reply.int_at("critic_id"))
   }

@@ -2,7 +2,7 @@
 import server/scenarios { Reply }
 import ./studio {
   Class, User, add_person, ann, assign_to, blue, bo, combine_teams, critic_ids, cy, di, enroll,
-  green, held_ids, red, say, sign_in, split_team, start_project, teams, tutor, with_server,
+  green, held_ids, red, refusal, say, sign_in, split_team, start_project, teams, tutor, with_server,
   with_token,
 }
 
@@ -34,8 +34,7 @@ fn is_first_written() -> Bool {
 fn put_bo_with_ann(class: Class) {
   expect_left_on_hold(1, combine_teams(green, red))
   expect held_ids() == [1] and held_ids(class.by(bo)) == [1]
-  refusal = say(class.by(bo), "/critiques/1", "Perfect")
-  expect refusal.status() == 409 and refusal.text_at("code") == "on_hold"
+  expect refusal(say(class.by(bo), "/critiques/1", "Perfect")) == "409 on_hold"
   expect not is_first_written() and class.heard(ann).is_empty()
 }
 
@@ -69,12 +68,12 @@ fn enroll_tutor(name: Str) -> User {
 
 fn try_to_act_as_admin(tess: User, uma: User) {
   people = tutor().get("/people").body
-  for refusal in [
+  for reply in [
     add_person("Vic", "tutor", tess.client),
     tess.client.post("/people/{uma.id}/token", ""),
     tess.client.post("/people/1/token", ""),
   ] {
-    expect refusal.status() == 403 and refusal.text_at("code") == "admin_only"
+    expect refusal(reply) == "403 admin_only"
   }
 
   expect tutor().get("/people").body == people and uma.client.get("/me").status() == 200
@@ -88,7 +87,7 @@ fn do_what_each_may(tess: User, uma: User) {
   expect with_token("Tess", renewed.text_at("token")).post("/people/999/token", "").status() == 404
 
   admin = tutor()
-  expect studio.refusal(admin.post("/people/1/token", "")) == "409 admin_token"
+  expect refusal(admin.post("/people/1/token", "")) == "409 admin_token"
   expect add_person("Vic", "tutor", admin).status() == 201
   expect admin.post("/people/{uma.id}/token", "").status() == 201
 }

@@ -1,21 +1,12 @@
 // The owner's cases for the admin's token, former teammates and stray drafts, played in order on a
 // new database. src/admin.tests has the one about an earlier build's database.
-import json
-import server/scenarios { Reply, TestClient }
-import server/test_db
+import server/scenarios { TestClient }
 import ./studio {
-  Class, add_person, ann, bo, credit, cy, di, ed, enroll, flo, holder, leave, makers, pass_draft,
-  refusal, say, start_project, tutor, with_class, with_token,
+  Class, ann, assign_anyone, assign_to, bo, credit, cy, di, ed, enroll, flo, holder, leave, makers,
+  move_student, pass_draft, refusal, revise, start_project, tutor, with_class, with_token,
 }
 
 with scenarios
-
-fn move_as(tess: TestClient, project: Int, student: Int, team: Int) -> Reply {
-  body = json.object().put("student_id", student).put("team_id", team)
-  reply = tess.post("/projects/{project}/move", body.finish())
-  expect reply.status() == 200
-  reply
-}
 
 // Returns Tess, with her new token.
 fn only_the_setting_is_the_admin() -> TestClient {
@@ -30,33 +21,35 @@ fn only_the_setting_is_the_admin() -> TestClient {
 
 fn bo_is_chosen_last(class: Class, tess: TestClient) {
   expect class.sketch([ann]) == 1
-  _ = move_as(tess, project: 1, student: bo, team: 2)
+  expect move_student(bo, 2, project: 1, caller: tess).status() == 200
   for critic in [cy, di, ed, flo, bo] {
-    expect tess.post("/works/1/critiques", "\{}").int_at("critic_id") == critic
+    expect assign_anyone(1, tess).int_at("critic_id") == critic
   }
 }
 
 fn bo_is_passed_over_but_can_be_named(class: Class, tess: TestClient) {
   expect class.sketch([ann], project: 2) == 2
-  expect tess.post("/works/2/critiques", `{"critic_id":4}`).int_at("id") == 6
-  _ = move_as(tess, project: 2, student: bo, team: 6)
-  expect move_as(tess, project: 2, student: cy, team: 4).json_at("critiques.reassigned")
+  expect assign_to(cy, 2, tess).int_at("id") == 6
+  expect move_student(bo, 6, project: 2, caller: tess).status() == 200
+  expect move_student(cy, 4, project: 2, caller: tess).json_at("critiques.reassigned")
     == `[{"critique_id":6,"from_critic_id":4,"to_critic_id":5}]`
-  expect tess.post("/works/2/critiques", `{"critic_id":3}`).status() == 201
-  expect move_as(tess, project: 2, student: ed, team: 5).json_at("critiques.reassigned") == "[]"
+  expect assign_to(bo, 2, tess).status() == 201
+  expect move_student(ed, 5, project: 2, caller: tess).json_at("critiques.reassigned") == "[]"
 }
 
 fn tess_gives_the_draft_back(class: Class, tess: TestClient) {
   expect class.draft([ann], project: 3) == 3 and credit(3, cy, tess).status() == 204
-  for team in [8, 7] { _ = move_as(tess, project: 3, student: ann, team: team) }
+  for team in [8, 7] {
+    expect move_student(ann, team, project: 3, caller: tess).status() == 200
+  }
+
   expect holder(3) == 8
   for _ in 0..2 { expect pass_draft(3, 7, tess).status() == 204 }
   expect holder(3) == 7 and tess.get("/works/3").int_at("version") == 1 and makers(3) == [ann, cy]
 
-  edited = `{"version":1,"title":"Plums","body":""}`
-  expect refusal(class.by(cy).put("/works/3", edited)) == "403 other_team"
-  expect class.by(ann).put("/works/3", edited).status() == 200
-  expect move_as(tess, project: 3, student: ed, team: 8).json_at("passed_drafts") == "[]"
+  expect refusal(revise(class.by(cy), 3, title: "Plums")) == "403 other_team"
+  expect revise(class.by(ann), 3, title: "Plums").status() == 200
+  expect move_student(ed, 8, project: 3, caller: tess).json_at("passed_drafts") == "[]"
 }
 
 fn other_passes_are_refused(class: Class, tess: TestClient) {
@@ -86,20 +79,6 @@ fn only_a_credit_takes_a_draft_off_the_shelf(class: Class, tess: TestClient) {
   expect reply.body == `{"passed_drafts":[{"work_id":4,"from_team_id":null,"to_team_id":7}]}`
 }
 
-fn a_nul_is_refused_by_its_field(class: Class, tess: TestClient) {
-  rows = test_db.read_rows()
-  for (reply, field) in [
-    (add_person("a\0b", "student", tess), "name"),
-    (class.by(ann).post("/projects/3/works", `{"title":"a\u0000b"}`), "title"),
-    (class.by(ann).post("/projects/3/works", `{"title":"Pears","body":"a\u0000b"}`), "body"),
-    (say(tess, "/students/{ann}", "a\0b"), "text"),
-  ] {
-    expect reply.status() == 400 and reply.text_at("field") == field
-  }
-
-  expect test_db.read_rows() == rows
-}
-
 test "in the trial class, former teammates are chosen last, and a tutor keeps track of a draft" {
   with_class(class => {
     for _ in 0..2 {
@@ -113,6 +92,5 @@ test "in the trial class, former teammates are chosen last, and a tutor keeps tr
     other_passes_are_refused(class, tess)
     a_credit_says_that_it_passed_the_draft(tess)
     only_a_credit_takes_a_draft_off_the_shelf(class, tess)
-    a_nul_is_refused_by_its_field(class, tess)
   })
 }

@@ -3,7 +3,8 @@ import json { Json }
 import server/scenarios { Reply }
 import ./studio {
   Class, ann, assign_to, blue, bo, come_back, critic_ids, cy, di, ed, enroll, green, held_ids,
-  leave, mark, move_student, refusal, say, split_team, start_project, teams, tutor, with_server,
+  leave, mark, move_student, refusal, revise, say, split_team, start_project, teams, tutor,
+  with_server,
 }
 
 with scenarios
@@ -58,8 +59,6 @@ fn ann_leaves() {
   expect people.map(person => person.has_left) == [false, true, false, false, false, false]
 }
 
-const edited: Str = `{"version":1,"title":"Plums","body":""}`
-
 fn ann_keeps_only_her_portfolio(class: Class) {
   written = say(class.by(ed), "/critiques/2", "Too dark")
   expect written.status() == 201 and written.json_at("recipient_ids") == "[2]"
@@ -77,7 +76,7 @@ fn ann_keeps_only_her_portfolio(class: Class) {
 
   for reply in [
     client.post("/projects/1/works", `{"title":"Figs"}`),
-    client.put("/works/3", edited),
+    revise(client, 3, title: "Plums"),
     client.get("/projects/1"),
   ] {
     expect refusal(reply) == "403 has_left"
@@ -132,7 +131,7 @@ fn ann_returns(class: Class) {
     == entry(2, `{"student_id":2,"from_team_id":null,"to_team_id":5}`)
   expect tutor().get("/works/4").int_at("team_id") == green and critic_ids() == [di, ed, cy]
   expect stays_of_ann() == ["left Red", "Pink", "Grey"]
-  expect class.by(ann).put("/works/3", edited).status() == 200
+  expect revise(class.by(ann), 3, title: "Plums").status() == 200
 }
 
 fn all_but_ann_leave() {

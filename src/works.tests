@@ -1,10 +1,8 @@
 import tasks
 import server/scenarios
-import ./studio { ann, bo, cy, makers, tutor, with_class }
+import ./studio { ann, bo, cy, makers, revise, tutor, with_class }
 
 with scenarios
-
-const first_edit: Str = `{"version":1,"title":"Pears","body":"In charcoal"}`
 
 test "a draft is seen by its team and by tutors" {
   with_class(class => {
@@ -14,8 +12,8 @@ test "a draft is seen by its team and by tutors" {
     expect tutor().get("/projects/1/works").int_at("items.size") == 1
     expect class.by(cy).get("/projects/1/works").int_at("items.size") == 0
     expect class.by(cy).get("/works/{id}").status() == 404
-    expect class.by(cy).put("/works/{id}", first_edit).status() == 404
-    expect tutor().put("/works/{id}", first_edit).status() == 403
+    expect revise(class.by(cy), id, body: "In charcoal").status() == 404
+    expect revise(tutor(), id, body: "In charcoal").status() == 403
     expect class.by(ann).post("/projects/2/works", `{"title":"Pears"}`).status() == 404
   })
 }
@@ -24,7 +22,7 @@ test "whoever edits a draft becomes one of its makers" {
   with_class(class => {
     id = class.draft([ann])
     expect makers(id) == [ann]
-    expect class.by(bo).put("/works/{id}", first_edit).int_at("version") == 2
+    expect revise(class.by(bo), id, body: "In charcoal").int_at("version") == 2
     expect makers(id) == [ann, bo]
     expect class.by(ann).get("/works/{id}").text_at("body") == "In charcoal"
   })
@@ -33,7 +31,7 @@ test "whoever edits a draft becomes one of its makers" {
 test "saving a draft unchanged doesn't make a teammate one of its makers" {
   with_class(class => {
     id = class.draft([ann])
-    saved = class.by(bo).put("/works/{id}", `{"version":1,"title":"Pears","body":""}`)
+    saved = revise(class.by(bo), id)
     expect makers(id) == [ann]
     expect saved.int_at("version") == 1 and class.submit(ann, id).status() == 204
   })
@@ -54,7 +52,7 @@ test "of two edits at once, one is refused, so neither is silently lost" {
   with_class(class => {
     id = class.draft([ann])
     statuses = simulate(only: [], () => {
-      tasks.map_index(2, i => class.by(ann + i).put("/works/{id}", first_edit).status())
+      tasks.map_index(2, i => revise(class.by(ann + i), id, body: "In charcoal").status())
     })
 
     expect statuses.sorted() == [200, 409]
@@ -70,7 +68,7 @@ test "a maker submits the version that they read, and then nothing in it changes
     expect class.submit(ann, id).status() == 204
 
     expect class.submit(ann, id).text_at("code") == "submitted"
-    expect class.by(ann).put("/works/{id}", first_edit).text_at("code") == "submitted"
+    expect revise(class.by(ann), id, body: "In charcoal").text_at("code") == "submitted"
     expect class.credit(ann, id, bo).text_at("code") == "submitted"
     expect class.by(bo).get("/works/{id}").status() == 404
     expect makers(id) == [ann]
