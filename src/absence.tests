@@ -111,7 +111,7 @@ test "a project that's made as a student returns is refused or has them" {
 }
 
 // Ann has a draft, and is to critique Bo's sketch.
-const before_leaving: Sql = """
+const old_rows: Sql = """
   insert into project (name) values ('Still life');
   insert into team (project_id, name) values (1, 'Red'), (1, 'Green');
   with joined as (insert into person (name, role) values ('ann', 'student'), ('bo', 'student'))
@@ -124,7 +124,7 @@ const before_leaving: Sql = """
   """
 
 test "everyone who was stored before students could leave is in the class, and can leave it" {
-  with_old_database(migrations: 31, rows: before_leaving, () => {
+  with_old_database(:before_leaving, rows: old_rows, () => {
     for at in 0..3 {
       expect tutor().get("/people").json_at("items.{at}.has_left") == "false"
     }

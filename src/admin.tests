@@ -23,13 +23,13 @@ test "the admin can't get a token that would outlast ADMIN_TOKEN" {
 }
 
 // Each person's token is "an-earlier-token-of-" and their name.
-const before_upgrade: Sql = """
+const old_rows: Sql = """
   insert into person (name, role) values ('ann', 'student'), ('tess', 'tutor');
   update person set token_hash = sha256(convert_to('an-earlier-token-of-' || name, 'UTF8'))
   """
 
 test "a token that an earlier build gave person 1 is refused, and everyone else's still works" {
-  with_old_database(migrations: 42, rows: before_upgrade, () => {
+  with_old_database(:before_admins_token_ended, rows: old_rows, () => {
     for (name, id) in [("ann", 2), ("tess", 3)] {
       expect with_token(name, "an-earlier-token-of-{name}").get("/me").int_at("id") == id
     }

@@ -53,7 +53,7 @@ test "it's only the team that submitted the work that counts" {
 }
 
 // Bo was moved from Red, which submitted Ann's work. Cy's critique of it is on hold.
-const before_upgrade: Sql = """
+const old_rows: Sql = """
   insert into project (name) values ('Still life');
   insert into team (project_id, name) values (1, 'Red'), (1, 'Green');
   with joined as (
@@ -67,7 +67,7 @@ const before_upgrade: Sql = """
   """
 
 test "a stay that an earlier build saved counts, and a joining's repair passes over it" {
-  with_old_database(migrations: 42, rows: before_upgrade, () => {
+  with_old_database(:before_admins_token_ended, rows: old_rows, () => {
     expect add_person("di").int_at("critiques.reassigned.0.to_critic_id") == di
     expect assign_anyone(1).int_at("critic_id") == bo
   })

@@ -92,7 +92,7 @@ test "a student who joins while a critique is put on hold takes it over" {
 
 // Before there were holds, Bo and Cy were left as critics of their teammate Ann, and Bo wrote his.
 // Di joined later, and took over nothing.
-const before_holds: Sql = """
+const old_rows: Sql = """
   insert into project (name) values ('Still life');
   insert into team (project_id, name) values (1, 'Red'), (1, 'Green');
   with joined as (
@@ -111,7 +111,7 @@ const before_holds: Sql = """
   """
 
 test "a critique that was stored before there were holds is on hold, until a joining repairs it" {
-  with_old_database(migrations: 30, rows: before_holds, () => {
+  with_old_database(:before_holds, rows: old_rows, () => {
     expect held_ids() == [2]
     expect say(sign_in("cy", cy).client, "/critiques/2", "Perfect").text_at("code") == "on_hold"
 

@@ -15,9 +15,16 @@ pub fn with_server(scene: fn()) {
   test_db.run(main.main, database.Migrations.steps, settings: ["ADMIN_TOKEN={admin_token}"], scene)
 }
 
-// The database has had only the first few migrations, and has these rows. The server runs the rest.
-pub fn with_old_database(migrations: Int, rows: Sql, scene: fn()) {
-  steps = database.Migrations.steps[..migrations]
+// How many of the migrations each earlier build had. The comments name the first that it lacked.
+pub table EarlierBuild      | migrations: Size {
+  before_holds              | 30  // critique_is_by_outsider
+  before_leaving            | 31  // shelve_drafts
+  before_admins_token_ended | 42  // end_admins_stored_token
+}
+
+// The database is as that build left it, with these rows. The server runs the later migrations.
+pub fn with_old_database(build: EarlierBuild, rows: Sql, scene: fn()) {
+  steps = database.Migrations.steps[..build.migrations]
   test_db.run(main.main, steps, settings: ["ADMIN_TOKEN={admin_token}"], inserts: [rows], scene)
 }
 

@@ -42,9 +42,8 @@ def come_and_go(servers, student, token):
         draft = servers[0].ok("POST", "/projects/1/works", {"title": "Figs"}, token)["id"]
         servers[1].ok("POST", f"/students/{student}/leave", {})
         assert servers[0].ok("GET", f"/works/{draft}")["team_id"] is None
-        assert servers[0].call("GET", "/projects/1", token=token)[1]["code"] == "has_left"
-        refusal = servers[0].call("POST", "/projects/1/works", {"title": "Figs"}, token)
-        assert refusal[1]["code"] == "has_left", refusal
+        assert servers[0].refusal("GET", "/projects/1", token=token) == "403 has_left"
+        assert servers[0].refusal("POST", "/projects/1/works", {"title": "Figs"}, token) == "403 has_left"
         servers[1].ok("POST", f"/students/{student}/return", {})
 
 

@@ -34,6 +34,12 @@ class Server:
         assert 200 <= status < 300, (method, path, status, answer)
         return answer
 
+    def refusal(self, method, path, body=None, token=ADMIN):
+        """Returns the reply's status and its code, as in `409 has_left`."""
+        status, answer = self.call(method, path, body, token)
+        assert status >= 400, (method, path, status, answer)
+        return f"{status} {answer['code']}"
+
     def enroll(self, name):
         return self.ok("POST", "/people", {"name": name, "role": "student"})["id"]
 

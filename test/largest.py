@@ -14,6 +14,9 @@ MAKERS = int(os.environ.get("MAKERS", 10))
 # How many full projects the last student to join finds with critiques on hold.
 PROJECTS = int(os.environ.get("PROJECTS", 2))
 
+# Every project that the checks have started so far, oldest first.
+project_ids = []
+
 
 def run_sql(statements):
     command = ["psql", os.environ["DATABASE_URL"], "-q", "-v", "ON_ERROR_STOP=1", "-c", statements]
@@ -30,6 +33,7 @@ def timed(server, method, path, body=None, **options):
 def start_project(server, rosters):
     teams = [{"name": f"{at:03}" + "🎨" * 97, "student_ids": ids} for at, ids in enumerate(rosters)]
     added = timed(server, "POST", "/projects", {"name": "Still life", "teams": teams})
+    project_ids.append(added["id"])
     return added["id"], added["team_ids"]
 
 
@@ -62,8 +66,8 @@ def check_last_to_join(server, students):
     token = server.token_for(critics[0])
     held = timed(server, "GET", f"/projects/{project}/critiques", token=token)["items"]
     assert [critique["is_on_hold"] for critique in held] == [True] * 100
-    refusal = server.call("POST", f"/critiques/{held[0]['id']}/feedback", {"text": "Perfect"}, token)
-    assert refusal[1]["code"] == "on_hold", refusal
+    path = f"/critiques/{held[0]['id']}/feedback"
+    assert server.refusal("POST", path, {"text": "Perfect"}, token) == "409 on_hold"
 
     added = timed(server, "POST", "/people", {"name": "The last", "role": "student"})
     repairs = added["critiques"]
@@ -79,12 +83,12 @@ def check_drafts(server, students, token):
     makers, others = students[:MAKERS], students[MAKERS:]
     project, (home, away) = start_project(server, [makers, others])
     fill_with_drafts(project, home, makers)
-    refusal = server.call("POST", f"/projects/{project}/works", {"title": "More"}, token)
-    assert refusal[1]["code"] == "project_full", refusal
+    path = f"/projects/{project}/works"
+    assert server.refusal("POST", path, {"title": "More"}, token) == "409 project_full"
 
     report = timed(server, "POST", f"/projects/{project}/dissolve", {"team_id": home})
     assert [draft["to_team_id"] for draft in report["passed_drafts"]] == [away] * WORKS
-    assert len(timed(server, "GET", f"/projects/{project}/works", token=token)["items"]) == 100
+    assert len(timed(server, "GET", path, token=token)["items"]) == 100
 
 
 def check_critiques(server, students, token):
@@ -110,7 +114,7 @@ def check_quota_of_one_student(server, students, token):
     path, longest = f"/projects/{project}/works", {"title": "🎨" * 100, "body": "🎨" * 4000}
     for _ in range(100):
         server.ok("POST", path, longest, token)
-    assert server.call("POST", path, longest, token)[1]["code"] == "too_many"
+    assert server.refusal("POST", path, longest, token) == "409 too_many"
     assert len(timed(server, "GET", path, token=token)["items"]) == 100
     assert len(timed(server, "GET", f"/projects/{project}")["teams"]) == len(teams)
     timed(server, "POST", f"/teams/{teams[0]}/feedback", {"text": "🎨" * 4000})
@@ -119,12 +123,11 @@ def check_quota_of_one_student(server, students, token):
 def check_leaving(server, students):
     """The last student to join has a critique of every work in the first projects, and wrote one."""
     left = timed(server, "POST", f"/students/{students[-1]}/leave", {})["projects"]
-    assert [report["project_id"] for report in left] == list(range(1, PROJECTS + 4))
+    assert [report["project_id"] for report in left] == project_ids
     held = sum(len(report["critiques"]["unrepaired_ids"]) for report in left[:PROJECTS])
     assert held == WORKS * (CRITIQUES - 1) * PROJECTS - 1
 
-    refusal = server.call("POST", "/people", {"name": "One more", "role": "student"})
-    assert refusal[1]["code"] == "class_full", refusal
+    assert server.refusal("POST", "/people", {"name": "One more", "role": "student"}) == "409 class_full"
 
     returned = timed(server, "POST", f"/students/{students[-1]}/return", {})["projects"]
     for report in returned[:PROJECTS]:
@@ -200,8 +203,7 @@ def check_former_teammates(server, students):
 with serve() as server:
     students = [server.enroll(f"Student {n}") for n in range(STUDENTS - 1)]
     students.append(check_last_to_join(server, students))
-    refusal = server.call("POST", "/people", {"name": "One more", "role": "student"})
-    assert refusal[1]["code"] == "class_full", refusal
+    assert server.refusal("POST", "/people", {"name": "One more", "role": "student"}) == "409 class_full"
 
     token = server.token_for(students[0])
     check_drafts(server, students, token)
