@@ -1,11 +1,53 @@
-// Only the server's present ADMIN_TOKEN signs in the admin.
+// What only the admin may do, and that only the server's present ADMIN_TOKEN signs them in.
 import sql
 import server/db { Db }
 import server/scenarios { start }
 import server/test_db
-import ./studio { add_person, refusal, tutor, with_old_database, with_server, with_token }
+import ./studio {
+  User, add_person, enroll, refusal, tutor, with_old_database, with_server, with_token,
+}
 
 with scenarios
+
+// ## Managing tutors
+
+test "a tutor who isn't the admin can't add a tutor, or get another tutor's token" {
+  with_server(() => {
+    (tess, uma) = (enroll("tess", "tutor"), enroll("uma", "tutor"))
+    admin = User { id: 1, client: tutor() }
+    rows = test_db.read_rows()
+    for reply in [
+      add_person("vic", "tutor", tess.client),
+      add_person("vic", "tutor", tess.client.with_header("idempotency-key", "k")),
+      tess.client.post("/people/{uma.id}/token", ""),
+      tess.client.post("/people/{admin.id}/token", ""),
+    ] {
+      expect refusal(reply) == "403 admin_only"
+    }
+
+    expect test_db.read_rows() == rows
+    for user in [uma, admin] { expect user.client.get("/me").int_at("id") == user.id }
+  })
+}
+
+test "the admin adds tutors and replaces anyone else's token" {
+  with_server(() => {
+    admin = tutor()
+    (student, tess) = (enroll("ann"), enroll("tess", "tutor"))
+    expect refusal(admin.post("/people/1/token", "")) == "409 admin_token"
+    expect admin.get("/me").int_at("id") == 1
+
+    expect add_person("uma", "tutor", admin).status() == 201
+    for user in [student, tess] {
+      expect admin.post("/people/{user.id}/token", "").status() == 201
+      expect user.client.get("/me").status() == 401
+    }
+
+    expect admin.post("/people/99/token", "").status() == 404
+  })
+}
+
+// ## Signing in
 
 fn is_admins_token_stored() -> Bool {
   not test_db.rows("select id from person where id = 1 and token_hash is not null").is_empty()

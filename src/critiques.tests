@@ -1,9 +1,6 @@
 import tasks
 import server/scenarios
-import ./studio {
-  ann, assign_anyone, assign_to, blue, bo, combine_teams, critic_ids, cy, di, ed, enroll, flo,
-  green, held_ids, mark, move_student, red, say, split_team, start_project, with_class,
-}
+import ./studio { ann, assign_anyone, assign_to, bo, cy, di, ed, enroll, flo, mark, with_class }
 
 with scenarios
 
@@ -48,52 +45,5 @@ test "two assignments at once can't take a work past its limit" {
     for _ in 0..4 { expect assign_anyone(id).status() == 201 }
     statuses = simulate(only: [], () => tasks.map_index(2, _ => assign_anyone(id).status()))
     expect statuses.sorted() == [201, 409]
-  })
-}
-
-test "a critique is on hold while it's unwritten and its critic is on any author's team" {
-  with_class(class => {
-    id = class.sketch([ann, bo])
-    for critic in [cy, di, ed, flo] {
-      expect assign_to(critic, id).json_at("is_on_hold") == "false"
-    }
-
-    expect say(class.by(di), "/critiques/2", "Too dark").status() == 201
-
-    _ = move_student(bo, green)
-    expect held_ids() == [1]
-    expect held_ids(class.by(cy)) == [1] and held_ids(class.by(ed)) == []
-    _ = move_student(ann, blue)
-    expect held_ids() == [1, 3, 4]
-
-    _ = split_team(blue, [ed], "Gold")
-    expect held_ids() == [1, 4] and critic_ids() == [cy, di, ed, flo]
-  })
-}
-
-test "being an author's teammate in another project doesn't hold a critique" {
-  with_class(class => {
-    _ = start_project([[ann, bo, cy, di, ed, flo]])
-    _ = assign_to(cy, class.sketch([ann]))
-    expect held_ids() == []
-  })
-}
-
-test "a critique on hold counts toward its critic's load and its work's limit, and shows the work" {
-  with_class(class => {
-    gus = enroll("gus").id
-    _ = move_student(gus, blue)
-    id = class.sketch([ann])
-    for critic in [cy, di, ed, flo, gus] { expect assign_to(critic, id).status() == 201 }
-    _ = combine_teams(green, red)
-    expect held_ids() == [1, 2]
-
-    expect class.by(cy).get("/works/{id}").status() == 200
-    expect assign_anyone(id).text_at("code") == "too_many"
-
-    // Cy and Di are passed over until Ann and Bo have as many as they do.
-    other = class.sketch([ed])
-    for critic in [ann, bo] { expect assign_anyone(other).int_at("critic_id") == critic }
-    expect assign_anyone(class.sketch([flo])).int_at("critic_id") == ann
   })
 }

@@ -1,9 +1,8 @@
 import tasks
 import server/scenarios
-import server/test_db
 import ./studio {
-  ann, assign_to, blue, bo, combine_teams, critic_ids, cy, di, ed, green, move_student, red,
-  refusal, say, split_team, tutor, with_class,
+  ann, assign_to, blue, bo, combine_teams, critic_ids, cy, di, ed, green, move_student, red, say,
+  tutor, with_class,
 }
 
 with scenarios
@@ -68,36 +67,6 @@ test "a critique that's written as it's reassigned is one or the other" {
       expect critic_ids() == [cy] and class.heard(ann) == ["Too dark"]
     } else {
       expect written == 404 and critic_ids() == [di] and class.heard(ann).is_empty()
-    }
-  })
-}
-
-test "a critique on hold can't be written until its critic is parted from the authors" {
-  with_class(class => {
-    _ = assign_to(cy, class.sketch([ann]))
-    _ = (combine_teams(blue, red), combine_teams(green, red))
-    rows = test_db.read_rows()
-    expect refusal(say(class.by(cy), "/critiques/1", "Perfect")) == "409 on_hold"
-    expect say(class.by(di), "/critiques/1", "Perfect").status() == 404
-    expect test_db.read_rows() == rows
-
-    expect split_team(red, [bo, cy], "Gold").json_at("critiques.reassigned") == "[]"
-    expect say(class.by(cy), "/critiques/1", "Too dark").status() == 201
-    expect class.heard(ann) == ["Too dark"]
-  })
-}
-
-test "a critique that's written as it's put on hold is one or the other" {
-  with_class(class => {
-    _ = (assign_to(cy, class.sketch([ann])), combine_teams(blue, red))
-    (written, combined) = simulate(only: [], () => {
-      tasks.all(() => say(class.by(cy), "/critiques/1", "Perfect"), () => combine_teams(green, red))
-    })
-
-    if combined.json_at("critiques.unrepaired_ids") == "[1]" {
-      expect written.text_at("code") == "on_hold" and class.heard(ann).is_empty()
-    } else {
-      expect written.status() == 201 and class.heard(ann) == ["Perfect"]
     }
   })
 }

@@ -1,7 +1,7 @@
+// The class list and its tokens. What only the admin may do is in admin.tests.
 import tasks
 import server/scenarios { anonymous, wait }
-import server/test_db
-import ./studio { User, enroll, refusal, tutor, with_server, with_token }
+import ./studio { enroll, tutor, with_server, with_token }
 
 with scenarios
 
@@ -19,47 +19,17 @@ test "only tutors add people and hand out tokens, and a new token ends the last 
   })
 }
 
-test "a tutor who isn't the admin can't add a tutor, or get another tutor's token" {
-  with_server(() => {
-    (tess, uma) = (enroll("tess", "tutor"), enroll("uma", "tutor"))
-    admin = User { id: 1, client: tutor() }
-    rows = test_db.read_rows()
-    keyed = tess.client.with_header("idempotency-key", "k")
-    for reply in [
-      studio.add_person("vic", "tutor", keyed),
-      tess.client.post("/people/{uma.id}/token", ""),
-      tess.client.post("/people/{admin.id}/token", ""),
-    ] {
-      expect refusal(reply) == "403 admin_only"
-    }
-
-    expect test_db.read_rows() == rows
-    for user in [uma, admin] { expect user.client.get("/me").int_at("id") == user.id }
-  })
-}
-
-test "the admin adds tutors and replaces anyone else's token" {
-  with_server(() => {
-    admin = tutor()
-    (ann, tess) = (enroll("ann"), enroll("tess", "tutor"))
-    expect studio.add_person("uma", "tutor", admin).status() == 201
-    for user in [ann, tess] {
-      expect admin.post("/people/{user.id}/token", "").status() == 201
-      expect user.client.get("/me").status() == 401
-    }
-
-    expect admin.post("/people/99/token", "").status() == 404
-    expect refusal(admin.post("/people/1/token", "")) == "409 admin_token"
-  })
-}
-
 test "any tutor adds a student, and replaces their own token" {
   with_server(() => {
     tess = enroll("tess", "tutor")
     expect studio.add_person("ann", "student", tess.client).status() == 201
     expect tess.client.post("/people/99/token", "").status() == 404
-    renewed = with_token("tess", tess.client.post("/people/{tess.id}/token", "").text_at("token"))
+
+    reply = tess.client.post("/people/{tess.id}/token", "")
+    expect reply.status() == 201
+    renewed = with_token("tess", reply.text_at("token"))
     expect tess.client.get("/me").status() == 401 and renewed.get("/me").int_at("id") == tess.id
+    expect renewed.post("/people/99/token", "").status() == 404
   })
 }
 

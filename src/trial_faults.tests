@@ -1,23 +1,11 @@
-// The owner's cases for the admin's token, former teammates and stray drafts, played in order on a
-// new database. src/admin.tests has the one about an earlier build's database.
+// The owner's cases for former teammates and stray drafts, played in order on a new database.
 import server/scenarios { TestClient }
 import ./studio {
   Class, ann, assign_anyone, assign_to, bo, credit, cy, di, ed, enroll, flo, holder, leave, makers,
-  move_student, pass_draft, refusal, revise, start_project, tutor, with_class, with_token,
+  move_student, pass_draft, refusal, revise, start_project, with_class,
 }
 
 with scenarios
-
-// Returns Tess, with her new token.
-fn only_the_setting_is_the_admin() -> TestClient {
-  tess = enroll("Tess", "tutor").client
-  expect refusal(tutor().post("/people/1/token", "")) == "409 admin_token"
-  expect refusal(tess.post("/people/1/token", "")) == "403 admin_only"
-  expect tutor().get("/me").int_at("id") == 1
-  renewed = tess.post("/people/8/token", "")
-  expect renewed.status() == 201
-  with_token("Tess", renewed.text_at("token"))
-}
 
 fn bo_is_chosen_last(class: Class, tess: TestClient) {
   expect class.sketch([ann]) == 1
@@ -85,7 +73,7 @@ test "in the trial class, former teammates are chosen last, and a tutor keeps tr
       expect start_project([[ann, bo], [cy, di], [ed, flo]]).status() == 201
     }
 
-    tess = only_the_setting_is_the_admin()
+    tess = enroll("Tess", "tutor").client
     bo_is_chosen_last(class, tess)
     bo_is_passed_over_but_can_be_named(class, tess)
     tess_gives_the_draft_back(class, tess)
