@@ -1,9 +1,10 @@
 // Someone who has been on the team that submitted a work may have helped with it.
 import sql
-import server/scenarios
+import server/scenarios { TestClient }
 import ./studio {
-  add_person, ann, assign_anyone, assign_to, blue, bo, come_back, critic_ids, cy, di, ed, flo,
-  green, leave, move_student, red, with_class, with_old_database,
+  Class, add_person, ann, assign_anyone, assign_to, blue, bo, come_back, critic_ids, cy, di, ed,
+  flo, green, leave, move_student, red, second_blue, second_green, second_red, with_class,
+  with_old_database, with_two_projects,
 }
 
 with scenarios
@@ -49,6 +50,33 @@ test "it's only the team that submitted the work that counts" {
     _ = (move_student(ann, green), move_student(cy, blue))
     expect class.submit(ann, id).status() == 204
     for critic in [bo, ed, flo, cy] { expect assign_anyone(id).int_at("critic_id") == critic }
+  })
+}
+
+fn bo_is_chosen_last(class: Class, tess: TestClient) {
+  id = class.sketch([ann])
+  expect move_student(bo, green, caller: tess).status() == 200
+  for critic in [cy, di, ed, flo, bo] {
+    expect assign_anyone(id, tess).int_at("critic_id") == critic
+  }
+}
+
+fn bo_is_passed_over_but_can_be_named(class: Class, tess: TestClient) {
+  id = class.sketch([ann], project: 2)
+  expect assign_to(cy, id, tess).int_at("id") == 6
+  expect move_student(bo, second_blue, project: 2, caller: tess).status() == 200
+  expect move_student(cy, second_red, project: 2, caller: tess).json_at("critiques.reassigned")
+    == `[{"critique_id":6,"from_critic_id":4,"to_critic_id":5}]`
+
+  expect assign_to(bo, id, tess).status() == 201
+  expect move_student(ed, second_green, project: 2, caller: tess).json_at("critiques.reassigned")
+    == "[]"
+}
+
+test "a former teammate is chosen last in each project, but a tutor can name them, and that stands" {
+  with_two_projects((class, tess) => {
+    bo_is_chosen_last(class, tess)
+    bo_is_passed_over_but_can_be_named(class, tess)
   })
 }
 

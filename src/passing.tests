@@ -1,10 +1,11 @@
 // A tutor settles a tie between the teams that could hold a draft.
 import tasks
-import server/scenarios { wait }
+import server/scenarios { TestClient, wait }
 import server/test_db
 import ./studio {
   Class, ann, blue, bo, combine_teams, credit, cy, di, ed, enroll, flo, green, holder, leave,
-  makers, move_student, pass_draft, red, refusal, revise, start_project, tutor, with_class,
+  makers, move_student, pass_draft, red, refusal, revise, second_blue, second_green, second_red,
+  start_project, tutor, with_class, with_two_projects,
 }
 
 with scenarios
@@ -77,6 +78,70 @@ test "only makers who are in the class count, and a team that has ended has none
     expect refusal(pass_draft(id, green)) == "409 not_most"
     _ = leave(ann)
     expect pass_draft(id, green).status() == 204 and holder(id) == green
+  })
+}
+
+test "a pass doesn't take a draft off the shelf, though a credit does" {
+  with_two_projects((class, tess) => {
+    id = class.draft([flo], project: 2)
+    expect leave(flo, tess).status() == 200
+    for team in [second_red, second_blue] {
+      expect refusal(pass_draft(id, team, tess)) == "409 not_most"
+    }
+
+    reply = credit(id, ann, tess)
+    expect reply.status() == 200
+    expect reply.body == `{"passed_drafts":[{"work_id":1,"from_team_id":null,"to_team_id":4}]}`
+  })
+}
+
+// ## One draft, through passes and credits
+// It's work 2, in project 2. Work 1 is a sketch in project 1.
+
+fn tess_gives_the_draft_back(class: Class, tess: TestClient) {
+  expect class.draft([ann], project: 2) == 2 and credit(2, cy, tess).status() == 204
+  for team in [second_green, second_red] {
+    expect move_student(ann, team, project: 2, caller: tess).status() == 200
+  }
+
+  expect holder(2) == second_green
+  for _ in 0..2 { expect pass_draft(2, second_red, tess).status() == 204 }
+  expect holder(2) == second_red and makers(2) == [ann, cy]
+  expect tess.get("/works/2").int_at("version") == 1
+
+  expect refusal(revise(class.by(cy), 2, title: "Plums")) == "403 other_team"
+  expect revise(class.by(ann), 2, title: "Plums").status() == 200
+  expect move_student(ed, second_green, project: 2, caller: tess).json_at("passed_drafts") == "[]"
+}
+
+fn other_passes_are_refused(class: Class, tess: TestClient) {
+  for team in [second_blue, red, 999] {
+    expect refusal(pass_draft(2, team, tess)) == "409 not_most"
+  }
+
+  expect refusal(pass_draft(1, 999, tess)) == "409 submitted"
+  expect pass_draft(999, second_red, tess).status() == 404
+  expect tess.post("/works/2/pass", "\{}").status() == 400
+  expect pass_draft(2, second_green, class.by(ann)).status() == 403
+  expect holder(2) == second_red
+}
+
+fn credits_break_the_tie_and_restore_it(tess: TestClient) {
+  reply = credit(2, di, tess)
+  expect reply.status() == 200
+  expect reply.body == `{"passed_drafts":[{"work_id":2,"from_team_id":4,"to_team_id":5}]}`
+  expect credit(2, di, tess).status() == 204
+  expect refusal(pass_draft(2, second_red, tess)) == "409 not_most"
+  expect credit(2, bo, tess).status() == 204 and holder(2) == second_green
+  expect pass_draft(2, second_red, tess).status() == 204
+}
+
+test "a tutor can pass a draft whenever moves and credits leave it tied, and at no other time" {
+  with_two_projects((class, tess) => {
+    expect class.sketch([ann]) == 1
+    tess_gives_the_draft_back(class, tess)
+    other_passes_are_refused(class, tess)
+    credits_break_the_tie_and_restore_it(tess)
   })
 }
 

@@ -81,6 +81,19 @@ pub fn start_class() -> Class {
 
 pub fn with_class(scene: fn(Class)) { with_server(() => scene(start_class())) }
 
+// The ids of project 2's teams, in `with_two_projects`.
+pub const second_red = 4
+pub const second_green = 5
+pub const second_blue = 6
+
+// Project 2 starts with the same teams as project 1. The client is Tess, who isn't the admin.
+pub fn with_two_projects(scene: fn(Class, TestClient)) {
+  with_class(class => {
+    expect start_project([[ann, bo], [cy, di], [ed, flo]]).status() == 201
+    scene(class, enroll("tess", "tutor").client)
+  })
+}
+
 data Roster is Json { name: Text, student_ids: List<Int> }
 
 pub fn start_project(members: [List<Int>]) -> Reply {
