@@ -1,6 +1,8 @@
-// A student who has left comes back to the class.
-import server/scenarios
+// A student who has left comes back to the class. The last test in leaving.tests has a return too.
+import tasks
+import server/scenarios { wait }
 import server/test_db
+import ./leaving { keep_ann_busy, signs_of_ann }
 import ./studio {
   ann, assign_to, blue, bo, combine_teams, come_back, critic_ids, cy, di, ed, enroll, flo, green,
   held_ids, leave, move_student, red, refusal, say, start_project, teams, tutor, with_class,
@@ -67,5 +69,38 @@ test "an author's return puts their new teammate's critique on hold" {
     expect come_back(ann).json_at("projects.0.critiques")
       == `{"reassigned":[],"unrepaired_ids":[1]}`
     expect refusal(say(class.by(bo), "/critiques/1", "Perfect")) == "409 on_hold"
+  })
+}
+
+// ## Crashes and races
+
+test "a return is saved whole and once, whatever fails" {
+  set_time_limit(5m)
+  with_class(class => {
+    keep_ann_busy(class)
+    _ = leave(ann)
+    retrying = tutor().with_header("idempotency-key", "k")
+    _ = simulate(() => come_back(ann, retrying))
+    wait(1m)
+    expect Set.of(signs_of_ann()).size == 1
+
+    expect come_back(ann, retrying).int_at("projects.1.passed_drafts.size") == 1
+    expect not signs_of_ann().has(false)
+    expect tutor().get("/students/{ann}/portfolio").int_at("teams.size") == 4
+  })
+}
+
+test "a project that's made as a student returns is refused or has them" {
+  with_class(_ => {
+    _ = leave(ann)
+    (made, returned) = simulate(only: [], () => {
+      tasks.all(() => start_project([[bo, cy, di], [ed, flo]]), () => come_back(ann))
+    })
+
+    if returned.int_at("projects.size") == 2 {
+      expect teams(project: 2) == [[bo, cy, di], [ann, ed, flo]]
+    } else {
+      expect refusal(made) == "400 not_the_class"
+    }
   })
 }
