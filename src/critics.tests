@@ -1,4 +1,4 @@
-import ./seats { seated }
+import ./seating { seated }
 
 // Student 0 is the author, and `former` were once on team 1 with them. Returns the critics after a
 // repair.

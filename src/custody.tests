@@ -1,4 +1,4 @@
-import ./seats { seated }
+import ./seating { seated }
 
 // The lists have the teams of the draft's makers. Any past the end of a list aren't in the class.
 fn passed(held_by: Int?, before: [Int], after: [Int]) -> Int? {

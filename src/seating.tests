@@ -1,4 +1,7 @@
-import ./seats { seated }
+// Students count from 0, and each is on the team at their place in the list.
+pub fn seated(teams: [Int]) -> Seats {
+  Map.of_pairs(List.filled_by(teams.size, at => (PersonId(at), TeamId(teams[at]))))
+}
 
 fn after(teams: [Int], change: Change) -> List<Int> {
   reseat(seated(teams), change).values().map(team => Int(team))
