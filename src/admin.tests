@@ -1,8 +1,10 @@
 // What only the admin may do, and that only the server's present ADMIN_TOKEN signs them in.
 import sql
 import server/db { Db }
-import server/scenarios { start }
+import server/scenarios { run_command, start, wait }
 import server/test_db
+import ./database
+import ./main
 import ./studio {
   User, add_person, enroll, refusal, tutor, with_old_database, with_server, with_token,
 }
@@ -51,6 +53,19 @@ test "the admin adds tutors and replaces anyone else's token" {
 
 fn is_admins_token_stored() -> Bool {
   not test_db.rows("select id from person where id = 1 and token_hash is not null").is_empty()
+}
+
+test "the server only starts with an ADMIN_TOKEN of at least 16 bytes" {
+  test_db.run(main.main, database.Migrations.steps, autostart: false, () => {
+    for setting in ["", "ADMIN_TOKEN={"x".repeat(15)}"] {
+      ended = run_command(setting)
+      expect ended.exit_code == 2 and ended.stderr.contains("ADMIN_TOKEN")
+    }
+
+    start(["ADMIN_TOKEN={"x".repeat(16)}"])
+    wait(10s)  // Without autostart, `start` returns before the server listens.
+    expect with_token("admin", "x".repeat(16)).get("/me").int_at("id") == 1
+  })
 }
 
 test "the admin can't get a token that would outlast ADMIN_TOKEN" {

@@ -1,3 +1,4 @@
+import json
 import server/scenarios { Reply }
 import server/test_db
 import ./studio { add_person, ann, enroll, say, tutor, with_class }
@@ -8,6 +9,28 @@ with scenarios
 fn bad_field(reply: Reply) -> Text {
   expect reply.status() == 400
   reply.text_at("field")
+}
+
+test "a draft's title has up to 100 characters and its body 4,000, however many bytes those take" {
+  with_class(class => {
+    replies = [(101, 0), (100, 4_001), (100, 4_000)].map(((title, body)) => {
+      draft = json.object().put("title", "é".repeat(title)).put("body", "é".repeat(body))
+      class.by(ann).post("/projects/1/works", draft.finish())
+    })
+
+    expect bad_field(replies[0]) == "title" and bad_field(replies[1]) == "body"
+    expect replies[2].status() == 201 and replies[2].int_at("id") == 1
+  })
+}
+
+test "a page's limit is from 1 to 100" {
+  with_class(class => {
+    for limit in [0, 101] {
+      expect bad_field(class.by(ann).get("/projects/1/works?limit={limit}")) == "limit"
+    }
+
+    expect class.by(ann).get("/projects/1/works?limit=100").status() == 200
+  })
 }
 
 test "a name, a title, a body or feedback with a NUL is refused by its field" {

@@ -33,6 +33,22 @@ test "any tutor adds a student, and replaces their own token" {
   })
 }
 
+test "a repeated request for a token gets a new one, which outlasts the token of whoever asked" {
+  with_server(() => {
+    (ed, tess) = (enroll("ed"), enroll("tess", "tutor"))
+    keyed = tess.client.with_header("idempotency-key", "k")
+    (first, second) =
+      (keyed.post("/people/{ed.id}/token", ""), keyed.post("/people/{ed.id}/token", ""))
+    expect first.status() == 201 and second.status() == 201
+    expect with_token("ed", first.text_at("token")).get("/me").status() == 401
+    renewed = with_token("ed", second.text_at("token"))
+    expect renewed.get("/me").int_at("id") == ed.id
+
+    expect tutor().post("/people/{tess.id}/token", "").status() == 201
+    expect tess.client.get("/me").status() == 401 and renewed.get("/me").int_at("id") == ed.id
+  })
+}
+
 test "whoever has a stolen token can't keep it alive by a request that they've already begun" {
   with_server(() => {
     tess = enroll("tess", "tutor")

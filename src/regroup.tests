@@ -1,8 +1,9 @@
 import tasks
 import server/scenarios { wait }
 import ./studio {
-  ann, assign_to, blue, critic_ids, bo, combine_teams, cy, di, dissolve_team, ed, flo, green,
-  makers, mark, move_student, red, split_team, start_project, teams, tutor, with_class,
+  ann, assign_to, blue, bo, combine_teams, critic_ids, cy, di, dissolve_team, ed, flo, green,
+  makers, mark, move_student, red, refusal, say, split_team, start_project, teams, tutor,
+  with_class,
 }
 
 with scenarios
@@ -38,6 +39,18 @@ test "a refused regrouping changes nothing" {
     expect tutor().post("/projects/9/dissolve", `{"team_id":1}`).status() == 404
     expect teams() == [[ann, bo], [cy, di], [ed, flo]]
     expect split_team(red, [ann], "Gold").status() == 200
+  })
+}
+
+test "a split's name is checked before its team, and an ended team's name is still taken" {
+  with_class(_ => {
+    expect combine_teams(blue, green).status() == 200
+    for team in [green, blue] {
+      expect refusal(split_team(team, [ed], "Blue")) == "409 name_taken"
+    }
+
+    expect refusal(split_team(blue, [ed], "Gold")) == "409 no_such_team"
+    expect split_team(green, [ed], "Gold").status() == 200
   })
 }
 
@@ -102,6 +115,17 @@ test "a critique stays with a student who moves, until they and an author are on
 
     _ = move_student(bo, green)  // This time it's the author who moves.
     expect critic_ids() == [flo, ed]
+  })
+}
+
+test "moving a student back doesn't return a critique that was handed on" {
+  with_class(class => {
+    expect assign_to(ann, class.sketch([di])).int_at("id") == 1
+    expect move_student(ann, green).json_at("critiques.reassigned")
+      == `[{"critique_id":1,"from_critic_id":2,"to_critic_id":3}]`
+    expect move_student(ann, red).json_at("critiques.reassigned") == "[]"
+    expect say(class.by(ann), "/critiques/1", "Too dark").status() == 404
+    expect say(class.by(bo), "/critiques/1", "Too dark").status() == 201
   })
 }
 

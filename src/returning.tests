@@ -4,8 +4,9 @@ import server/scenarios { wait }
 import server/test_db
 import ./leaving { keep_ann_busy, signs_of_ann }
 import ./studio {
-  ann, assign_to, blue, bo, combine_teams, come_back, critic_ids, cy, di, ed, enroll, flo, green,
-  held_ids, leave, move_student, red, refusal, say, start_project, teams, tutor, with_class,
+  ann, assign_to, blue, bo, combine_teams, come_back, credit, critic_ids, cy, di, ed, enroll, flo,
+  green, held_ids, holder, leave, move_student, pass_draft, red, refusal, revise, say,
+  start_project, teams, tutor, with_class,
 }
 
 with scenarios
@@ -45,6 +46,26 @@ test "a shelved draft passes to the first contributor to return, and stays there
     _ = move_student(ed, blue)
     expect come_back(ann).json_at("projects.0.passed_drafts") == "[]"
     expect teams() == [[ann, cy, di], [bo, ed, flo]] and class.submit(bo, id).status() == 204
+  })
+}
+
+test "a draft that went on without its maker stays in a tie at their return, until a tutor passes it" {
+  with_class(class => {
+    id = class.draft([ann])
+    expect credit(id, cy).status() == 204
+    expect leave(ann).json_at("projects.0.passed_drafts")
+      == `[{"work_id":1,"from_team_id":1,"to_team_id":2}]`
+
+    edited = revise(class.by(cy), id, title: "Plums")
+    expect edited.status() == 200 and edited.int_at("version") == 2
+    portfolio = class.by(ann).get("/students/{ann}/portfolio")
+    expect portfolio.text_at("works.items.0.title") == "Plums"
+    expect portfolio.text_at("works.items.0.team_name") == "Green"
+
+    returned = come_back(ann)
+    expect returned.int_at("projects.0.moved_students.0.to_team_id") == red
+    expect returned.json_at("projects.0.passed_drafts") == "[]"
+    expect pass_draft(id, red).status() == 204 and holder(id) == red
   })
 }
 

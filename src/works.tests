@@ -1,6 +1,6 @@
 import tasks
 import server/scenarios
-import ./studio { ann, bo, cy, makers, revise, tutor, with_class }
+import ./studio { ann, bo, cy, makers, refusal, revise, tutor, with_class }
 
 with scenarios
 
@@ -45,6 +45,17 @@ test "a maker can credit a teammate, and nobody else" {
     expect class.credit(ann, id, 1).text_at("code") == "not_on_team"
     for _ in 0..2 { expect class.credit(ann, id, bo).status() == 204 }
     expect makers(id) == [ann, bo]
+  })
+}
+
+test "the caller's team and credit are checked before the version, and that before the text" {
+  with_class(class => {
+    id = class.draft([ann])
+    expect studio.credit(id, cy).status() == 204
+    expect refusal(revise(class.by(cy), id, version: 9)) == "403 other_team"
+    expect refusal(class.submit(bo, id, version: 9)) == "403 not_a_maker"
+    expect refusal(revise(class.by(bo), id, version: 9)) == "409 stale_version"
+    expect makers(id) == [ann, cy]
   })
 }
 
