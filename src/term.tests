@@ -535,32 +535,62 @@ fn add_second_project(class: Class) {
   _ = (assign_to(bo, class.sketch([ann, cy], project)), class.draft([ann, cy, ed], project))
 }
 
-type Steps = List<Step> where it.size <= 24
-
-test "the rules hold through any term" (steps: Steps, seed: Int) {
-  set_time_limit(5m)
+// Plays a term from midterm, and then checks what each student is shown.
+fn with_term(seed: Int, play: fn(edit Term)) {
   with_class(class => {
     reach_midterm(class)
     add_second_project(class)
     var term = Term(class, seed)
-    for at, step in steps { term.play(step, "step {at}") }
+    play(edit term)
     term.check_students()
   })
 }
 
-// The rarer turns of a term, which a short one seldom reaches.
-type Event =
-  | draft_passed_in_a_tie
-  | passed_draft_gained_maker
-  | draft_gained_maker_after_feedback
-  | critique_left_unrepaired
-  | critique_repaired_later
-  | critique_passed_to_late_student
-  | critique_repaired_at_joining
+type Steps = List<Step> where it.size <= 24
+
+test "the rules hold through any term" (steps: Steps, seed: Int) {
+  set_time_limit(5m)
+  with_term(seed, term => {
+    for at, step in steps { term.play(step, "step {at}") }
+  })
+}
+
+// ## Rare events
+
+type Theme = regroupings | absences | credits | passes
+
+// What a short term seldom reaches. Each long term has to reach all of those that have its theme.
+table RareEvent                      | theme: Theme | at_least: Int {
+  draft_passed_in_a_tie              | :regroupings | 1
+  passed_draft_gained_maker          | :regroupings | 1
+  draft_gained_maker_after_feedback  | :regroupings | 1
+  critique_left_unrepaired           | :regroupings | 1
+  critique_repaired_later            | :regroupings | 1
+  critique_passed_to_late_student    | :regroupings | 1
+  critique_repaired_at_joining       | :regroupings | 1
+  draft_shelved                      | :absences    | 1
+  draft_taken_off_the_shelf          | :absences    | 1
+  draft_passed_at_leaving            | :absences    | 1
+  draft_passed_at_return             | :absences    | 1
+  critique_left_with_leaver          | :absences    | 1
+  critique_kept_at_return            | :absences    | 1
+  critique_passed_at_leaving         | :absences    | 1
+  critique_passed_at_return          | :absences    | 1
+  credited_draft_stayed_ahead        | :credits     | 1
+  credited_draft_stayed_in_a_tie     | :credits     | 1
+  credited_draft_passed              | :credits     | 1
+  credited_draft_taken_off_the_shelf | :credits     | 1
+  tie_settled                        | :passes      | 3
+}
 
 // `passed` has the drafts that have changed teams so far.
-fn Term.events(self, before: Project, after: Project, edit passed: Set<Int>) -> List<Event> {
-  var events = List<Event>()
+fn regrouping_events(
+  term: Term,
+  before: Project,
+  after: Project,
+  edit passed: Set<Int>,
+) -> List<RareEvent> {
+  var events = List<RareEvent>()
   for was in before.works {
     now = after.work(was.id)
     if now.team_id != was.team_id {
@@ -573,7 +603,7 @@ fn Term.events(self, before: Project, after: Project, edit passed: Set<Int>) -> 
 
     if now.maker_ids == was.maker_ids { continue }
     if passed.has(was.id) { events.push(:passed_draft_gained_maker) }
-    if @told.any((_, notes) => notes.any(note => note.work_id == was.id)) {
+    if term.told.any((_, notes) => notes.any(note => note.work_id == was.id)) {
       events.push(:draft_gained_maker_after_feedback)
     }
   }
@@ -590,42 +620,9 @@ fn Term.events(self, before: Project, after: Project, edit passed: Set<Int>) -> 
   events
 }
 
-// If a change to the steps keeps these from reaching an event, choose other seeds.
-test "the rules hold through a long term in which nobody leaves, which has every rare event" {
-  set_time_limit(5m)
-  seed = each(2, 18, 24)
-  steps = Step.all.filter(step => step is not (:leave | :come_back | :tutor_credit | :pass))
-  with_class(class => {
-    reach_midterm(class)
-    add_second_project(class)
-    var term = Term(class, seed), passed = Set<Int>(), reached = Set<Event>()
-    for at in 0..200 {
-      before = copy term.projects
-      term.play(term.pick(steps), "step {at}")
-      for n, was in before {
-        reached.extend(term.events(was, term.projects[n], edit passed))
-      }
-    }
-
-    term.check_students()
-    expect Event.all.filter(event => not reached.has(event)) == []
-  })
-}
-
-// The rarer turns of a leaving or a return.
-type Upheaval =
-  | draft_shelved
-  | draft_taken_off_the_shelf
-  | draft_passed_at_leaving
-  | draft_passed_at_return
-  | critique_left_with_leaver
-  | critique_kept_at_return
-  | critique_passed_at_leaving
-  | critique_passed_at_return
-
-fn upheavals(before: Project, after: Project) -> List<Upheaval> {
+fn absence_events(before: Project, after: Project) -> List<RareEvent> {
   is_leaving = after.students().size < before.students().size
-  var events = List<Upheaval>()
+  var events = List<RareEvent>()
   for was in before.works {
     now = after.work(was.id)
     if now.team_id == was.team_id { continue }
@@ -650,87 +647,84 @@ fn upheavals(before: Project, after: Project) -> List<Upheaval> {
   events
 }
 
-// Nobody joins, so that the class stays small enough to run short of critics. Few seeds reach every
-// turn, so a change to the steps may call for others.
-test "the rules hold through a long term of leavings and returns, which has every rare turn of those" {
-  set_time_limit(5m)
-  seed = each(33, 115)
-  steps = Step.all.filter(step => step is not (:enroll | :tutor_credit | :pass))
-    + [Step.leave, Step.come_back]
-  with_class(class => {
-    reach_midterm(class)
-    add_second_project(class)
-    var term = Term(class, seed), reached = Set<Upheaval>()
-    for at in 0..200 {
-      (before, step) = (copy term.projects, term.pick(steps))
-      term.play(step, "step {at}")
-      if step is not (:leave | :come_back) { continue }
-      for n, was in before { reached.extend(upheavals(was, term.projects[n])) }
-    }
-
-    term.check_students()
-    expect Upheaval.all.filter(event => not reached.has(event)) == []
-  })
-}
-
-// What can become of a draft when a tutor credits someone from another team.
-type Outcome = stayed_ahead | stayed_in_a_tie | passed | taken_off_the_shelf
-
-fn outcome(was: Work, after: Project) -> Outcome? {
+// What became of the draft, if a tutor has credited someone from another team on it.
+fn credit_event(was: Work, after: Project) -> RareEvent? {
   now = after.work(was.id)
   team_id = after.team_of(try now.maker_ids.first_where(maker => not was.maker_ids.has(maker))).id
   if team_id == was.team_id { return none }
-  if was.team_id is none { return :taken_off_the_shelf }
-  if now.team_id != was.team_id { return :passed }
+  if was.team_id is none { return :credited_draft_taken_off_the_shelf }
+  if now.team_id != was.team_id { return :credited_draft_passed }
   is_tie = after.count_on(team_id, now.maker_ids) == after.count_on(now.team_id, now.maker_ids)
-  if is_tie { :stayed_in_a_tie } else { :stayed_ahead }
+  if is_tie { :credited_draft_stayed_in_a_tie } else { :credited_draft_stayed_ahead }
 }
 
-// As above, a change to the steps may call for other seeds.
-test "the rules hold through a long term of tutors' credits, which has every outcome of one" {
-  set_time_limit(5m)
-  seed = each(0, 1, 3)
-  steps = List.filled(5, Step.tutor_credit)
-    + Step.all.filter(step => step is not :pass)
-    + [Step.split, Step.split, Step.draft, Step.leave]
-  with_class(class => {
-    reach_midterm(class)
-    add_second_project(class)
-    var term = Term(class, seed), reached = Set<Outcome>()
+// ## Long terms
+// Each has one theme, and says why it leaves out any step. The term of passes, and
+// the short terms above, mix every step.
+//
+// The seeds were chosen because they reach every event with just these steps. So if a step is added
+// or changed, and an event is then missed, choose other seeds.
+
+// A step that's listed more than once is that much likelier.
+fn play_long_term(theme: Theme, steps: [Step], seed: Int) {
+  var reached = List<RareEvent>(), passed = Set<Int>()
+  with_term(seed, term => {
     for at in 0..200 {
       (before, step) = (copy term.projects, term.pick(steps))
       term.play(step, "step {at}")
-      if step is not :tutor_credit { continue }
       for n, was in before {
-        reached.extend(was.works.filter_map(work => outcome(work, term.projects[n])))
+        now = term.projects[n]
+        match step {
+          :leave | :come_back => reached += absence_events(was, now)
+          :tutor_credit => reached += was.works.filter_map(work => credit_event(work, now))
+          :pass => if now != was { reached.push(:tie_settled) }
+          else => reached += regrouping_events(term, was, now, edit passed)
+        }
       }
     }
-
-    term.check_students()
-    expect Outcome.all.filter(event => not reached.has(event)) == []
   })
+
+  wanted = RareEvent.all.filter(event => event.theme == theme)
+  expect wanted.filter(event => reached.count(other => other == event) < event.at_least) == []
 }
 
-// Credits and regroupings make the ties. As above, a change to the steps may call for other seeds.
+fn every_step_but(left_out: [Step]) -> List<Step> {
+  Step.all.filter(step => not left_out.has(step))
+}
+
+// Nobody leaves, and tutors don't credit or pass, so only regroupings move the drafts, and only
+// students add to their makers.
+test "the rules hold through a long term in which nobody leaves, which has every rare event" {
+  set_time_limit(5m)
+  steps = every_step_but([:leave, :come_back, :tutor_credit, :pass])
+  play_long_term(:regroupings, steps, seed: each(2, 18, 24))
+}
+
+// Nobody joins, so that the class stays small enough to run short of critics. Tutors don't credit,
+// since a draft with more makers is seldom shelved, or pass, since few drafts are then tied. Even
+// so, few seeds reach every event.
+test "the rules hold through a long term of leavings and returns, which has every rare event of those" {
+  set_time_limit(5m)
+  steps = every_step_but([:enroll, :tutor_credit, :pass]) + [Step.leave, Step.come_back]
+  play_long_term(:absences, steps, seed: each(33, 115))
+}
+
+// Tutors don't pass, so each credit meets a draft where the service put it.
+test "the rules hold through a long term of tutors' credits, which has every rare event of those" {
+  set_time_limit(5m)
+  steps = List.filled(5, Step.tutor_credit)
+    + every_step_but([:pass])
+    + [Step.split, Step.split, Step.draft, Step.leave]
+  play_long_term(:credits, steps, seed: each(0, 1, 3))
+}
+
+// Credits and regroupings make the ties.
 test "the rules hold through a long term of passes, in which tutors settle several ties" {
   set_time_limit(5m)
-  seed = each(2, 3, 5)
   steps = [Step.pass, Step.tutor_credit].repeat(8)
     + [Step.draft, Step.split, Step.move].repeat(3)
     + Step.all
-  with_class(class => {
-    reach_midterm(class)
-    add_second_project(class)
-    var term = Term(class, seed), settled = 0
-    for at in 0..200 {
-      (before, step) = (copy term.projects, term.pick(steps))
-      term.play(step, "step {at}")
-      if step is :pass and term.projects != before { settled += 1 }
-    }
-
-    term.check_students()
-    expect settled >= 3
-  })
+  play_long_term(:passes, steps, seed: each(2, 3, 5))
 }
 
 test "a regrouping is done whole and once, whatever fails" {
