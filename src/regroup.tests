@@ -1,3 +1,4 @@
+// A tutor moves a student, or dissolves, combines or splits teams.
 import tasks
 import server/scenarios { wait }
 import ./studio {
@@ -5,6 +6,8 @@ import ./studio {
   makers, mark, move_student, red, refusal, say, split_team, start_project, teams, tutor,
   with_class,
 }
+import ./term { reach_midterm }
+import ./term_rules { check_regrouping, check_rules, look }
 
 with scenarios
 
@@ -65,17 +68,6 @@ test "submitted work keeps its authors, its team's name and its mark" {
   })
 }
 
-test "two tutors who combine the same teams in opposite ways leave one team" {
-  with_class(_ => {
-    (one, other) = simulate(only: [], () => {
-      tasks.all(() => combine_teams(red, green).status(), () => combine_teams(green, red).status())
-    })
-
-    expect [one, other].sorted() == [200, 409]
-    expect teams() == [[ann, bo, cy, di], [ed, flo]]
-  })
-}
-
 test "a draft follows most of its contributors, and one who is left behind keeps their credit" {
   with_class(class => {
     _ = move_student(cy, red)
@@ -90,16 +82,6 @@ test "a draft follows most of its contributors, and one who is left behind keeps
     expect class.credit(ann, id, ed).status() == 204 and class.submit(ed, id).status() == 204
     expect makers(id) == [ann, bo, cy, ed]
     expect class.by(cy).get("/works/{id}").text_at("team_name") == "Blue"
-  })
-}
-
-test "a draft that's started while its maker is moved ends up on their new team" {
-  with_class(class => {
-    (id, status) = simulate(only: [], () => {
-      tasks.all(() => class.draft([ann]), () => move_student(ann, blue).status())
-    })
-
-    expect status == 200 and tutor().get("/works/{id}").int_at("team_id") == blue
   })
 }
 
@@ -137,6 +119,48 @@ test "a critique that nobody can take over is reported, and repaired by a later 
     expect critic_ids() == [cy]
     expect split_team(red, [flo], "Gold").json_at("critiques.unrepaired_ids") == "[]"
     expect critic_ids() == [flo]
+  })
+}
+
+// ## Crashes and races
+
+test "a regrouping is done whole and once, whatever fails" {
+  set_time_limit(5m)
+  with_class(class => {
+    reach_midterm(class)
+    before = look(1)
+    retrying = tutor().with_header("idempotency-key", "k")
+    _ = simulate(() => retrying.post("/projects/1/dissolve", `{"team_id":1}`))
+    wait(1m)  // A write can outlast its connection, and `look` sends several requests.
+    check_rules(before, look(1), class)
+    check_regrouping(before, look(1))
+
+    expect retrying.post("/projects/1/dissolve", `{"team_id":1}`).int_at("moved_students.size") == 2
+    check_rules(before, look(1), class)
+    check_regrouping(before, look(1))
+    expect teams() == [[ann, cy, di], [bo, ed, flo]]
+    expect tutor().get("/students/{ann}/portfolio").int_at("teams.size") == 2
+  })
+}
+
+test "two tutors who combine the same teams in opposite ways leave one team" {
+  with_class(_ => {
+    (one, other) = simulate(only: [], () => {
+      tasks.all(() => combine_teams(red, green).status(), () => combine_teams(green, red).status())
+    })
+
+    expect [one, other].sorted() == [200, 409]
+    expect teams() == [[ann, bo, cy, di], [ed, flo]]
+  })
+}
+
+test "a draft that's started while its maker is moved ends up on their new team" {
+  with_class(class => {
+    (id, status) = simulate(only: [], () => {
+      tasks.all(() => class.draft([ann]), () => move_student(ann, blue).status())
+    })
+
+    expect status == 200 and tutor().get("/works/{id}").int_at("team_id") == blue
   })
 }
 
