@@ -9,10 +9,11 @@ import server/http { Created }
 import server/row
 import server/verbs { Verbs }
 import ./access { Bearer, Listed, Member, Role, Tutor }
+import ./critiques { Repairs }
 import ./ids { PersonId }
 import ./inputs { Name, Paging }
 import ./projects
-import ./regroup { ProjectReport, Repairs }
+import ./regroup { ProjectReport }
 
 // A regrouping reads all of a project's seats at once.
 const max_students = 500
@@ -59,7 +60,7 @@ fn add_person(tutor: Tutor, edit tx: Tx, new: NewPerson) -> Created<Added> {
   }
 
   projects.seat_newcomer(tutor, edit tx, id)
-  Created(Added { id, critiques: regroup.repair_every_project(tutor, edit tx) })
+  Created(Added { id, critiques: critiques.repair_every_project(tutor, edit tx) })
 }
 
 data Reports is Json { projects: List<ProjectReport> }

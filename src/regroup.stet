@@ -7,8 +7,7 @@ import server/db { Tx }
 import server/http
 import server/verbs { Verbs }
 import ./access { Bearer, Tutor, Works }
-import ./critics { Critique, Submission }
-import ./critiques
+import ./critiques { Repairs }
 import ./custody { Draft }
 import ./ids { CritiqueId, PersonId, ProjectId, TeamId, WorkId }
 import ./inputs { Name }
@@ -68,7 +67,11 @@ fn regroup(tutor: Tutor, edit tx: Tx, id: ProjectId, change: Change) -> Report {
 fn save_seats(tutor: Tutor, edit tx: Tx, id: ProjectId, before: Seats, after: Seats) -> Report {
   moved_students = move_students(tutor, edit tx, id, before, after)
   passed_drafts = pass_drafts(tutor, edit tx, id, before, after)
-  Report { moved_students, passed_drafts, critiques: repair_critiques(tutor, edit tx, id, after) }
+  Report {
+    moved_students,
+    passed_drafts,
+    critiques: critiques.repair_project(tutor, edit tx, id, after),
+  }
 }
 
 // ## Leaving and returning
@@ -91,7 +94,7 @@ pub fn seat_everywhere(tutor: Tutor, edit tx: Tx, student_id: PersonId) -> List<
     report = Report {
       moved_students: [seated],
       passed_drafts: pass_drafts(tutor, edit tx, id, without(after, student_id), after),
-      critiques: repair_critiques(tutor, edit tx, id, after),
+      critiques: critiques.repair_project(tutor, edit tx, id, after),
     }
 
     ProjectReport { project_id: id, report: Flat(report) }
@@ -194,87 +197,4 @@ fn place(
   }
 
   passed
-}
-
-// ## Critiques
-
-pub data Reassigned is Json {
-  critique_id: CritiqueId,
-  from_critic_id: PersonId,
-  to_critic_id: PersonId,
-}
-
-// An unrepaired one is on hold, since nobody else can take it on.
-pub data Repairs is Json {
-  reassigned: List<Reassigned> = [],
-  unrepaired_ids: List<CritiqueId> = [],
-}
-
-// A student who has just been seated may be able to take over critiques in any project.
-pub fn repair_every_project(tutor: Tutor, edit tx: Tx) -> Repairs {
-  // Asking the database which of these are on hold is much slower than reading them all.
-  project_ids = tx.all<ProjectId>("""
-    select distinct project_id from {access.critiques_for_tutor(tutor)}
-    where not is_written order by project_id
-    """)
-
-  var repairs = Repairs {}
-  for id in project_ids {
-    in_project = repair_critiques(tutor, edit tx, id, projects.load_seats(edit tx, id))
-    repairs.reassigned += in_project.reassigned
-    repairs.unrepaired_ids += in_project.unrepaired_ids
-  }
-
-  repairs
-}
-
-fn repair_critiques(tutor: Tutor, edit tx: Tx, id: ProjectId, seats: Seats) -> Repairs {
-  var repairs = Repairs {}, loads = critiques.load_loads(tutor, edit tx, id)
-  broken = load_critiqued(tutor, edit tx, id)
-    .filter(work => work.critiques.any(critique => work.needs_new_critic(critique, seats)))
-
-  stays = critiques.load_stays(tutor, edit tx, Set.of(broken.map(work => work.team_id)).keys())
-  for before in broken {
-    var work = copy before
-    work.repair(seats, stays, edit loads)
-
-    for at, critique in work.critiques {
-      if work.needs_new_critic(critique, seats) { repairs.unrepaired_ids.push(critique.id) }
-      (from_critic_id, to_critic_id) = (before.critiques[at].critic_id, critique.critic_id)
-      if to_critic_id == from_critic_id { continue }
-      tx.must_change("""
-        update {access.critiques_for_tutor(tutor)} set critic_id = {to_critic_id}
-        where id = {critique.id}
-        """)
-      repairs.reassigned.push(Reassigned { critique_id: critique.id, from_critic_id, to_critic_id })
-    }
-  }
-
-  repairs
-}
-
-data Authors is Row { work_id: WorkId, team_id: TeamId, author_ids: List<PersonId> }
-data CritiqueOf is Row { work_id: WorkId, critique: Critique }
-
-// The works that have a critique still to be written, oldest first. They've been submitted, so each
-// has a team.
-fn load_critiqued(tutor: Tutor, edit tx: Tx, id: ProjectId) -> List<Submission> {
-  rows = access.critiques_for_tutor(tutor).where("project_id = {id}")
-  critiqued = tx.all<Authors>("""
-    select id as work_id, team_id,
-      array(select student_id from {access.makers()} where work_id = work.id) as author_ids
-    from {access.visible_works(tutor.as_member())}
-    where team_id is not null and id in (select critique.work_id from {rows} where not is_written)
-    order by id
-    """)
-
-  var works = Map.of(critiqued, work => {
-    (work.work_id, Submission { team_id: work.team_id, author_ids: work.author_ids, critiques: [] })
-  })
-
-  for found in tx.all<CritiqueOf>("select * from {rows} order by id") {
-    if edit works.get(found.work_id) is some(work) { work.critiques.push(found.critique) }
-  }
-
-  works.values()
 }
