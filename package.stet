@@ -10,6 +10,9 @@ limits src/main.stet
   only src/marks may use src/access.marks_for_tutor
   only src/works may use src/access.team_drafts, src/access.makers_of_team_drafts
   only src/works may use src/access.makers_of_drafts
-  only src/regroup may use src/access.drafts_to_pass
+  only src/placing may use src/access.drafts_to_pass
   only src/feedback may use src/access.feedback_by, src/access.recipients_chosen_by
   nobody may use db.unchecked
+
+  // These change a whole project, and trust their callers to give them its real seats.
+  only src/regroup may use src/placing.place_after_reseating, src/critiques.repair_project

@@ -2,15 +2,14 @@
 import error
 import format { Flat }
 import json { Json }
-import sql { Everyone, Row, Writable }
 import server/db { Tx }
 import server/http
 import server/verbs { Verbs }
-import ./access { Bearer, Tutor, Works }
+import ./access { Bearer, Tutor }
 import ./critiques { Repairs }
-import ./custody { Draft }
-import ./ids { CritiqueId, PersonId, ProjectId, TeamId, WorkId }
+import ./ids { PersonId, ProjectId, TeamId }
 import ./inputs { Name }
+import ./placing { PassedDraft }
 import ./projects
 import ./seating { Change, Combine, Dissolve, Move, Refusal, Seats, Split }
 
@@ -66,7 +65,7 @@ fn regroup(tutor: Tutor, edit tx: Tx, id: ProjectId, change: Change) -> Report {
 // Moves the students, and then the drafts and the critiques that depend on them.
 fn save_seats(tutor: Tutor, edit tx: Tx, id: ProjectId, before: Seats, after: Seats) -> Report {
   moved_students = move_students(tutor, edit tx, id, before, after)
-  passed_drafts = pass_drafts(tutor, edit tx, id, before, after)
+  passed_drafts = placing.place_after_reseating(tutor, edit tx, id, before, after)
   Report {
     moved_students,
     passed_drafts,
@@ -93,7 +92,13 @@ pub fn seat_everywhere(tutor: Tutor, edit tx: Tx, student_id: PersonId) -> List<
     seated = MovedStudent { student_id, from_team_id: none, to_team_id: after[student_id] }
     report = Report {
       moved_students: [seated],
-      passed_drafts: pass_drafts(tutor, edit tx, id, without(after, student_id), after),
+      passed_drafts: placing.place_after_reseating(
+        tutor,
+        edit tx,
+        id,
+        without(after, student_id),
+        after,
+      ),
       critiques: critiques.repair_project(tutor, edit tx, id, after),
     }
 
@@ -142,59 +147,4 @@ fn move_students(
   }
 
   moved
-}
-
-// ## Drafts
-
-pub data PassedDraft { work_id: WorkId, from_team_id: TeamId?, to_team_id: TeamId? }
-pub PassedDraft is Json { writes_null = true }
-
-fn pass_drafts(
-  tutor: Tutor,
-  edit tx: Tx,
-  id: ProjectId,
-  before: Seats,
-  after: Seats,
-) -> List<PassedDraft> {
-  place(edit tx, access.drafts_to_pass(tutor).where("project_id = {id}"), before, after)
-}
-
-// For a draft that has gained a maker, who may be on another team.
-pub fn place_draft(tutor: Tutor, edit tx: Tx, id: WorkId, seats: Seats) -> List<PassedDraft> {
-  place(edit tx, access.drafts_to_pass(tutor).where("id = {id}"), seats, seats)
-}
-
-// A tutor chooses among the teams that have the most of a draft's makers.
-pub fn settle_tie(tutor: Tutor, edit tx: Tx, draft: Draft, team_id: TeamId, seats: Seats) {
-  if not custody.has_most(team_id, draft.maker_ids, seats) {
-    fail error.conflict("that team doesn't have the most of its contributors", code: "not_most")
-  }
-
-  if team_id == draft.team_id { return }
-  tx.must_change(
-    "update {access.drafts_to_pass(tutor)} set team_id = {team_id} where id = {draft.id}"
-  )
-}
-
-fn place(
-  edit tx: Tx,
-  rows: Writable<Works, Everyone>,
-  before: Seats,
-  after: Seats,
-) -> List<PassedDraft> {
-  drafts = tx.all<Draft>("""
-    select id, team_id,
-      array(select student_id from {access.makers()} where work_id = work.id) as maker_ids
-    from {rows} order by id
-    """)
-
-  var passed = List<PassedDraft>()
-  for draft in drafts {
-    to_team_id = custody.next_team(draft, before, after)
-    if to_team_id == draft.team_id { continue }
-    tx.must_change("update {rows} set team_id = {to_team_id} where id = {draft.id}")
-    passed.push(PassedDraft { work_id: draft.id, from_team_id: draft.team_id, to_team_id })
-  }
-
-  passed
 }

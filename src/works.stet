@@ -11,8 +11,8 @@ import ./access { Bearer, Member, Student, Tutor, TutorOrStudent, Usage }
 import ./custody { Draft }
 import ./ids { PersonId, ProjectId, TeamId, WorkId }
 import ./inputs { Name, Paging, Storable }
+import ./placing { PassedDraft }
 import ./projects
-import ./regroup { PassedDraft }
 
 // A regrouping reads all of a project's works at once.
 const max_works_in_project = 2_000
@@ -26,7 +26,7 @@ pub fn add_routes(edit router: http.Router<Bearer>) {
   router.read("GET /works/:id", show_work)
   router.change("PUT /works/:id", edit_draft)
   router.change("POST /works/:id/makers", add_maker)
-  router.change("POST /works/:id/pass", pass_draft)
+  router.change("POST /works/:id/pass", settle_tie)
   router.change("POST /works/:id/submit", submit)
 }
 
@@ -159,7 +159,7 @@ fn credit_any_student(tutor: Tutor, edit tx: Tx, id: WorkId, helper: Credit) -> 
     insert into {access.makers_of_drafts(tutor)} (work_id, student_id)
     values ({id}, {helper.student_id}) on conflict do nothing
     """)
-  Credited { passed_drafts: regroup.place_draft(tutor, edit tx, id, seats) }
+  Credited { passed_drafts: placing.place_after_credit(tutor, edit tx, id, seats) }
 }
 
 fn credit_teammate(student: Student, edit tx: Tx, id: WorkId, teammate: Credit) {
@@ -174,10 +174,10 @@ fn credit_teammate(student: Student, edit tx: Tx, id: WorkId, teammate: Credit) 
 
 data Pass is Json { team_id: TeamId }
 
-fn pass_draft(tutor: Tutor, edit tx: Tx, id: WorkId, to: Pass) {
+fn settle_tie(tutor: Tutor, edit tx: Tx, id: WorkId, to: Pass) {
   Work { project_id, team_id, maker_ids, .. } = find_draft(tutor.as_member(), edit tx, id)
   seats = projects.load_seats(edit tx, project_id)
-  regroup.settle_tie(tutor, edit tx, Draft { id, team_id, maker_ids }, to.team_id, seats)
+  placing.pass_to_chosen_team(tutor, edit tx, Draft { id, team_id, maker_ids }, to.team_id, seats)
 }
 
 data Submit is Json { version: Int }
