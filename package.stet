@@ -16,3 +16,4 @@ limits src/main.stet
 
   // These change a whole project, and trust their callers to give them its real seats.
   only src/regroup may use src/placing.place_after_reseating, src/critiques.repair_project
+  only src/absences may use src/regroup.save_seats, src/regroup.follow_seats

@@ -8,6 +8,7 @@ import system
 import server/config
 import server/db { Db }
 import server/http
+import ./absences
 import ./access { Bearer, Role }
 import ./critiques
 import ./database
@@ -25,6 +26,7 @@ claim before Db.write inside db.change { access.take_turn returned _ }
 
 fn add_routes(edit router: http.Router<Bearer>) {
   people.add_routes(edit router)
+  absences.add_routes(edit router)
   projects.add_routes(edit router)
   works.add_routes(edit router)
   marks.add_routes(edit router)

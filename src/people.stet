@@ -1,5 +1,4 @@
 // The class list. Tutors add students and hand out their tokens, and the admin does so for tutors.
-// A student who leaves the class stays on the list.
 import error
 import json { Json }
 import sql { Row }
@@ -13,7 +12,6 @@ import ./critiques { Repairs }
 import ./ids { PersonId }
 import ./inputs { Name, Paging }
 import ./projects
-import ./regroup { ProjectReport }
 
 // A regrouping reads all of a project's seats at once.
 const max_students = 500
@@ -22,18 +20,14 @@ pub fn add_routes(edit router: http.Router<Bearer>) {
   router.read("GET /me", show_self)
   router.read("GET /people", list_people)
 
-  // Each of these may repair as many critiques as a regrouping does.
-  router.with(http.Options { cpu: 5s }, group => {
-    group.change("POST /people", add_person)
-    group.change("POST /students/:id/leave", leave)
-    group.change("POST /students/:id/return", come_back)
-  })
+  // A student's joining may repair as many critiques as a regrouping does.
+  router.with(http.Options { cpu: 5s }, group => group.change("POST /people", add_person))
 
   // A token is never stored, so a retry can't be sent the same one. It gets a new one.
   router.change("POST /people/:id/token", replace_token, key: :ignored)
 }
 
-data Person is Json, Row { id: PersonId, name: Text, role: Role, has_left: Bool }
+pub data Person is Json, Row { id: PersonId, name: Text, role: Role, has_left: Bool }
 
 fn show_self(caller: Listed) -> Person { error.found(db.find<Person>(access.people(), caller.id)) }
 
@@ -61,33 +55,6 @@ fn add_person(tutor: Tutor, edit tx: Tx, new: NewPerson) -> Created<Added> {
 
   projects.seat_newcomer(tutor, edit tx, id)
   Created(Added { id, critiques: critiques.repair_every_project(tutor, edit tx) })
-}
-
-data Reports is Json { projects: List<ProjectReport> }
-
-fn leave(tutor: Tutor, edit tx: Tx, id: PersonId) -> Reports {
-  student = access.student_row(tutor, id)
-  if error.found(tx.find<Person>(student, id)).has_left {
-    fail error.conflict("that student has already left", code: "has_left")
-  }
-
-  // So every project always has a team, on which to seat whoever joins or returns.
-  if projects.load_class(edit tx) == [id] {
-    fail error.conflict("the only student in the class can't leave", code: "last_student")
-  }
-
-  tx.must_change("update {student} set has_left = true where id = {id}")
-  Reports { projects: regroup.unseat_everywhere(tutor, edit tx, id) }
-}
-
-fn come_back(tutor: Tutor, edit tx: Tx, id: PersonId) -> Reports {
-  student = access.student_row(tutor, id)
-  if not error.found(tx.find<Person>(student, id)).has_left {
-    fail error.conflict("that student hasn't left", code: "not_left")
-  }
-
-  tx.must_change("update {student} set has_left = false where id = {id}")
-  Reports { projects: regroup.seat_everywhere(tutor, edit tx, id) }
 }
 
 // The person's last token stops working.

@@ -1,6 +1,5 @@
 // A tutor changes a project's teams. Each change is one transaction, with all that follows from it.
 import error
-import format { Flat }
 import json { Json }
 import server/db { Tx }
 import server/http
@@ -21,13 +20,6 @@ pub fn add_routes(edit router: http.Router<Bearer>) {
     group.change("POST /projects/:id/combine", combine)
     group.change("POST /projects/:id/split", split)
   })
-}
-
-// What a regrouping changed.
-pub data Report is Json {
-  moved_students: List<MovedStudent>,
-  passed_drafts: List<PassedDraft>,
-  critiques: Repairs,
 }
 
 fn move(tutor: Tutor, edit tx: Tx, id: ProjectId, how: Move) -> Report {
@@ -62,73 +54,20 @@ fn regroup(tutor: Tutor, edit tx: Tx, id: ProjectId, change: Change) -> Report {
   save_seats(tutor, edit tx, id, before, after)
 }
 
-// Moves the students, and then the drafts and the critiques that depend on them.
-fn save_seats(tutor: Tutor, edit tx: Tx, id: ProjectId, before: Seats, after: Seats) -> Report {
-  moved_students = move_students(tutor, edit tx, id, before, after)
-  passed_drafts = placing.place_after_reseating(tutor, edit tx, id, before, after)
-  Report {
-    moved_students,
-    passed_drafts,
-    critiques: critiques.repair_project(tutor, edit tx, id, after),
-  }
+// ## Saving and reporting new seats
+
+// What a regrouping changed, or what a leaving or a return changed in one project.
+pub data Report is Json {
+  moved_students: List<MovedStudent>,
+  passed_drafts: List<PassedDraft>,
+  critiques: Repairs,
 }
-
-// ## Leaving and returning
-
-pub data ProjectReport is Json { project_id: ProjectId, report: Flat<Report> }
-
-pub fn unseat_everywhere(tutor: Tutor, edit tx: Tx, student_id: PersonId) -> List<ProjectReport> {
-  every_project(edit tx).map(id => {
-    before = projects.load_seats(edit tx, id)
-    report = save_seats(tutor, edit tx, id, before, without(before, student_id))
-    ProjectReport { project_id: id, report: Flat(report) }
-  })
-}
-
-pub fn seat_everywhere(tutor: Tutor, edit tx: Tx, student_id: PersonId) -> List<ProjectReport> {
-  projects.seat_newcomer(tutor, edit tx, student_id)
-  every_project(edit tx).map(id => {
-    after = projects.load_seats(edit tx, id)
-    seated = MovedStudent { student_id, from_team_id: none, to_team_id: after[student_id] }
-    report = Report {
-      moved_students: [seated],
-      passed_drafts: placing.place_after_reseating(
-        tutor,
-        edit tx,
-        id,
-        without(after, student_id),
-        after,
-      ),
-      critiques: critiques.repair_project(tutor, edit tx, id, after),
-    }
-
-    ProjectReport { project_id: id, report: Flat(report) }
-  })
-}
-
-fn every_project(edit tx: Tx) -> List<ProjectId> {
-  tx.all<ProjectId>("select id from {access.projects()} order by id")
-}
-
-// The others keep their order, which breaks ties between critics.
-fn without(take seats: Seats, student_id: PersonId) -> Seats {
-  seats.retain((other, _) => other != student_id)
-  seats
-}
-
-// ## Students
 
 pub data MovedStudent { student_id: PersonId, from_team_id: TeamId?, to_team_id: TeamId? }
 pub MovedStudent is Json { writes_null = true }
 
-fn move_students(
-  tutor: Tutor,
-  edit tx: Tx,
-  id: ProjectId,
-  before: Seats,
-  after: Seats,
-) -> List<MovedStudent> {
-  var moved = List<MovedStudent>()
+// Moves or unseats the students in `before`, and then the drafts and critiques follow.
+pub fn save_seats(tutor: Tutor, edit tx: Tx, id: ProjectId, before: Seats, after: Seats) -> Report {
   for student_id, from_team_id in before {
     to_team_id = after.get(student_id)
     if to_team_id == from_team_id { continue }
@@ -143,8 +82,33 @@ fn move_students(
       insert into {access.departures_for_tutor(tutor)} (student_id, team_id, left_at)
       values ({student_id}, {from_team_id}, clock_timestamp())
       """)
-    moved.push(MovedStudent { student_id, from_team_id, to_team_id })
   }
 
-  moved
+  follow_seats(tutor, edit tx, id, before, after)
+}
+
+// Places the drafts and repairs the critiques, once `after` has been saved.
+pub fn follow_seats(
+  tutor: Tutor,
+  edit tx: Tx,
+  id: ProjectId,
+  before: Seats,
+  after: Seats,
+) -> Report {
+  passed_drafts = placing.place_after_reseating(tutor, edit tx, id, before, after)
+  repairs = critiques.repair_project(tutor, edit tx, id, after)
+  Report { moved_students: moves_between(before, after), passed_drafts, critiques: repairs }
+}
+
+fn moves_between(before: Seats, after: Seats) -> List<MovedStudent> {
+  students = before.keys() + after.keys().filter(student_id => not before.has(student_id))
+  students
+    .map(student_id => {
+      MovedStudent {
+        student_id,
+        from_team_id: before.get(student_id),
+        to_team_id: after.get(student_id),
+      }
+    })
+    .filter(moved => moved.from_team_id != moved.to_team_id)
 }
