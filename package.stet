@@ -7,6 +7,8 @@ limits src/main.stet
 
   // One file says which rows a statement can reach. Plain SQL can reach any.
   only src/access may use server/tables
+  only src/access may use src/callers.Member.is_tutor
+  only src/callers may use src/access.find_token_owner
   only src/marks may use src/access.marks_for_tutor
   only src/works may use src/access.team_drafts, src/access.makers_of_team_drafts
   only src/works may use src/access.makers_of_drafts

@@ -7,7 +7,8 @@ import server/db { Page, Tx }
 import server/http { Created }
 import server/row
 import server/verbs { Verbs }
-import ./access { Bearer, Member, Tutor }
+import ./access
+import ./callers { Bearer, Member, Tutor }
 import ./critics { Critique, Loads, Stays, Submission }
 import ./ids { CritiqueId, PersonId, ProjectId, TeamId, WorkId }
 import ./inputs { Paging }

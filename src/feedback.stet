@@ -8,7 +8,8 @@ import unicode
 import server/db { Tx }
 import server/http { Created }
 import server/verbs { Verbs }
-import ./access { Bearer, Student, Tutor, Writer }
+import ./access
+import ./callers { Bearer, Student, Tutor, Writer }
 import ./critiques
 import ./ids { CritiqueId, FeedbackId, PersonId, TeamId, WorkId }
 import ./inputs { Storable }

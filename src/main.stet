@@ -9,7 +9,7 @@ import server/config
 import server/db { Db }
 import server/http
 import ./absences
-import ./access { Bearer, Role }
+import ./callers { Bearer, Role }
 import ./critiques
 import ./database
 import ./feedback
@@ -22,7 +22,7 @@ import ./works
 
 // Every write, by any route, is in a transaction that has waited for its turn. The rules that span
 // rows rely on that.
-claim before Db.write inside db.change { access.take_turn returned _ }
+claim before Db.write inside db.change { callers.take_turn returned _ }
 
 fn add_routes(edit router: http.Router<Bearer>) {
   people.add_routes(edit router)
@@ -52,7 +52,7 @@ fn main() {
   // Check the settings first, since a migration can't be undone.
   http_config.validate(host)
 
-  // Writes are kept apart by a lock, which access.stet takes as it admits their callers.
+  // Writes are kept apart by a lock, which callers.stet takes as it admits their callers.
   var opened = db.open_from_settings(db.all_read_committed())
   opened.migrate<database.Migrations>()
 
@@ -64,7 +64,7 @@ fn main() {
         host,
         port,
         http_config,
-        request => access.sign_in(request, admin_token),
+        request => callers.sign_in(request, admin_token),
         http.json_errors,
         add_routes,
       )

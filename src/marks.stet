@@ -3,7 +3,8 @@ import json { Json }
 import server/db { Tx }
 import server/http
 import server/verbs { Verbs }
-import ./access { Bearer, Tutor }
+import ./access
+import ./callers { Bearer, Tutor }
 import ./ids { WorkId }
 import ./works
 

@@ -7,7 +7,8 @@ import server/db { Page, Tx }
 import server/http { Created }
 import server/row
 import server/verbs { Verbs }
-import ./access { Bearer, Listed, Member, Role, Tutor }
+import ./access
+import ./callers { Bearer, Listed, Member, Role, Tutor }
 import ./critiques { Repairs }
 import ./ids { PersonId }
 import ./inputs { Name, Paging }

@@ -4,7 +4,8 @@ import error
 import json { Json }
 import sql { Everyone, Writable }
 import server/db { Tx }
-import ./access { Tutor, Works }
+import ./access { Works }
+import ./callers { Tutor }
 import ./custody { Draft }
 import ./ids { ProjectId, TeamId, WorkId }
 import ./seating { Seats }

@@ -4,7 +4,8 @@ import sql { Row }
 import server/db { Page, Tx }
 import server/http
 import server/verbs { Verbs }
-import ./access { Bearer, Portfolio }
+import ./access
+import ./callers { Bearer, Portfolio }
 import ./ids { CritiqueId, FeedbackId, PersonId, ProjectId, TeamId, WorkId }
 import ./inputs { Paging }
 import ./works { Work }

@@ -6,7 +6,8 @@ import server/db { Page, Tx }
 import server/http { Created }
 import server/row
 import server/verbs { Verbs }
-import ./access { Bearer, Member, Tutor }
+import ./access
+import ./callers { Bearer, Member, Tutor }
 import ./ids { PersonId, ProjectId, TeamId }
 import ./inputs { Name, Paging }
 import ./seating { Seats }

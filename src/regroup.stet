@@ -4,7 +4,8 @@ import json { Json }
 import server/db { Tx }
 import server/http
 import server/verbs { Verbs }
-import ./access { Bearer, Tutor }
+import ./access
+import ./callers { Bearer, Tutor }
 import ./critiques { Repairs }
 import ./ids { PersonId, ProjectId, TeamId }
 import ./inputs { Name }

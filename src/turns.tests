@@ -4,7 +4,7 @@ import tasks
 import time
 import server/scenarios { Reply, StoredRow, TestClient, wait }
 import server/test_db
-import ./access { Role }
+import ./callers { Role }
 import ./studio {
   User, ann, assign_to, behind_a_queue, come_back, cy, enroll, leave, refusal, tutor, with_class,
 }

@@ -7,7 +7,8 @@ import server/db { Page, Tx }
 import server/http { Created }
 import server/row
 import server/verbs { Verbs }
-import ./access { Bearer, Member, Student, Tutor, TutorOrStudent, Usage }
+import ./access { Usage }
+import ./callers { Bearer, Member, Student, Tutor, TutorOrStudent }
 import ./custody { Draft }
 import ./ids { PersonId, ProjectId, TeamId, WorkId }
 import ./inputs { Name, Paging, Storable }
