@@ -53,7 +53,7 @@ fn come_back(tutor: Tutor, edit tx: Tx, id: PersonId) -> Reports {
   }
 
   tx.must_change("update {student} set has_left = false where id = {id}")
-  projects.seat_newcomer(tutor, edit tx, id)
+  projects.seat_on_smallest_teams(tutor, edit tx, id)
   reports = every_project(edit tx).map(project_id => {
     after = projects.load_seats(edit tx, project_id)
     report = regroup.follow_seats(tutor, edit tx, project_id, without(after, id), after)

@@ -39,6 +39,9 @@ spec fn can_stay(critique: Critique, author_ids: [PersonId], seats: Seats) -> Bo
   critique.is_written or is_outsider(critique.critic_id, author_ids, seats)
 }
 
+// Whether the critique is on hold. critiques.as_assignments has the same rule in SQL, for showing
+// it. This one is for a repair, which asks about critics that it hasn't saved yet, and can be
+// proved.
 pub fn Submission.needs_new_critic(self, critique: Critique, seats: Seats) -> Bool {
   claim result == not can_stay(critique, @author_ids, seats)
 

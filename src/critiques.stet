@@ -35,7 +35,9 @@ pub data Assignment is Json, Row {
 }
 
 // A critique is on hold while it's unwritten, and its critic has left or is an author's teammate.
-// That follows from the seats, so it isn't stored.
+// That follows from the seats, so it isn't stored. critics.Submission.needs_new_critic has the same
+// rule for a repair. This one is in SQL, so that a page of critiques is read without loading the
+// project's seats and authors. The generated terms hold both to the model.
 fn as_assignments(rows: Rows<access.Critiques>) -> Rows<Assignment> {
   """
     select critique.id, critique.work_id, critique.critic_id, critique.is_written,

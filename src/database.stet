@@ -48,6 +48,8 @@ pub Migrations is db.Schema {
         create index seat_by_student on seat (student_id)
         """,
     ),
+    // No longer in force. It's dropped below, where project_seats_the_class takes its place, and
+    // leaves out students who have left.
     db_rules.on_insert(
       "project_seats_everyone",
       "project",
@@ -70,6 +72,7 @@ pub Migrations is db.Schema {
       "seat",
       "new.project_id = old.project_id and new.student_id = old.student_id",
     ),
+    // No longer in force. It's dropped below, where only_a_leaver_loses_a_seat takes its place.
     db_rules.on_delete("seat_is_kept", "seat", "false"),
     db.step(
       "create_work",

@@ -54,7 +54,7 @@ fn add_person(tutor: Tutor, edit tx: Tx, new: NewPerson) -> Created<Added> {
     fail error.conflict("a class has at most {max_students} students", code: "class_full")
   }
 
-  projects.seat_newcomer(tutor, edit tx, id)
+  projects.seat_on_smallest_teams(tutor, edit tx, id)
   Created(Added { id, critiques: critiques.repair_every_project(tutor, edit tx) })
 }
 

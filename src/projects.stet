@@ -96,8 +96,10 @@ pub fn add_team(tutor: Tutor, edit tx: Tx, project_id: ProjectId, name: Name) ->
 
 data Opening is Row { project_id: ProjectId, team_id: TeamId }
 
-// Puts a student who has just joined the class, or returned, on the smallest team of each project.
-pub fn seat_newcomer(tutor: Tutor, edit tx: Tx, student_id: PersonId) {
+// Puts a student who has just joined the class, or returned, on the smallest team of each project,
+// or the oldest of those. seating.smallest_team_but has the same rule for a dissolve. This one is
+// in SQL, so that one statement covers every project without loading their seats.
+pub fn seat_on_smallest_teams(tutor: Tutor, edit tx: Tx, student_id: PersonId) {
   openings = tx.all<Opening>("""
     select distinct on (project_id) project_id, team_id from {access.seats()}
     group by project_id, team_id order by project_id, count(*), team_id

@@ -174,7 +174,7 @@ fn split(seats: Seats, how: Split) -> Seats {
 
   team = members(seats, how.team_id)
   if team.is_empty() { fail Refusal.no_such_team }
-  check_leavers(team, how.student_ids)
+  check_movers(team, how.student_ids)
   if how.student_ids.is_empty() or team.all(student => how.student_ids.has(student)) {
     fail Refusal.not_a_split
   }
@@ -206,7 +206,7 @@ fn dissolve(seats: Seats, how: Dissolve) -> Seats {
 
   team = members(seats, how.team_id)
   if team.is_empty() { fail Refusal.no_such_team }
-  check_leavers(team, how.moves.map(named => named.student_id))
+  check_movers(team, how.moves.map(named => named.student_id))
 
   var after = copy seats
   for at, named in how.moves {
@@ -236,17 +236,19 @@ fn dissolve(seats: Seats, how: Dissolve) -> Seats {
   after
 }
 
-fn check_leavers(team: [PersonId], leavers: [PersonId]) {
+// Fails unless each of the movers is on the team, and is named once.
+fn check_movers(team: [PersonId], movers: [PersonId]) {
   claim succeeds
-    == ((every student in leavers { team.has(student) }) and every i in 0..leavers.size {
-      every j in 0..i { leavers[i] != leavers[j] }
+    == ((every student in movers { team.has(student) }) and every i in 0..movers.size {
+      every j in 0..i { movers[i] != movers[j] }
     })
 
-  if Set.of(leavers).size != leavers.size { fail Refusal.named_twice }
-  if not leavers.all(student => team.has(student)) { fail Refusal.not_on_team }
+  if Set.of(movers).size != movers.size { fail Refusal.named_twice }
+  if not movers.all(student => team.has(student)) { fail Refusal.not_on_team }
 }
 
-// A tie goes to the oldest team.
+// A tie goes to the oldest team. projects.seat_on_smallest_teams has the same rule in SQL. This one
+// works on seats that haven't been saved, since each member of a dissolved team changes the sizes.
 fn smallest_team_but(seats: Seats, excluded: TeamId) -> TeamId? {
   claim if result is some(team) { team != excluded and has_team(seats, team) }
   claim if result is none {
