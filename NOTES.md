@@ -30,8 +30,7 @@
 - Their submitted work can still be marked and critiqued. They get feedback on their works or for them
   alone, but no team's. What no student could do is refused them as it is for any student.
 - A write is refused if its token is replaced or its student leaves while it's on its way. So is one
-  that was sent just before they returned. A read that had already begun can still be answered, for
-  about 5 s.
+  that was sent just before they returned.
 
 ### Teams
 - A new project's teams must have every student in the class exactly once. A student who joins later,
@@ -41,12 +40,12 @@
   to the smallest team, or the oldest of those.
 
 ### Works
-- A work is a title and a text, which can hold links. The server keeps no pictures.
-- A draft's contributors are whoever started it, edited it, or was credited on it.
+- A work's text can hold links. The server keeps no pictures.
 - Saving a draft with the same title and body isn't an edit. It earns no credit, and keeps the version.
 - A credit or a pass keeps the draft's title, body and version. Crediting a contributor again changes
   nothing, and is refused if they've left.
-- Each regrouping, leaving, return or tutor's credit places drafts again, even one that a tutor passed.
+- Each regrouping, leaving or return places drafts again, and a tutor's credit places that one draft. A
+  draft that a tutor has passed is placed like any other.
 - If teams tie for a draft, it stays with its team if that's one of them. Otherwise it follows the
   most contributors from that team, and then goes to the oldest team.
 - Nobody can edit or pass a shelved draft, and only its makers and tutors see it. It goes to the team
@@ -55,14 +54,12 @@
 - A work has one mark, from 0 to 100, which a tutor can correct. Only its authors and tutors see it.
 
 ### Critiques
-- Only submitted work is critiqued.
 - When the service chooses a critic, for a new critique or a repair, it keeps to rule 6. Then it takes
   the eligible student with the fewest critiques in that project, written or not, and then the first
   to join the class.
 - Any stay that a portfolio shows counts for rule 6, even one that began after the submission or hasn't
   ended. It doesn't make anyone ineligible, so a tutor can name them, and their critique stays valid.
-- A critique is valid while its critic is on a team that has none of the work's authors. An author who
-  has left is nobody's teammate.
+- An author who has left is nobody's teammate, when deciding whether a critique is valid.
 - The critic of a critique on hold can see the work while they're in the class. It counts toward their
   load and the work's five.
 - A critique on hold that becomes valid again stays with its critic. One that was handed on isn't

@@ -1,42 +1,63 @@
 # Studio teams
 
-An HTTP service on Postgres for one art class, whose project teams change midterm. A tutor moves a
-student, or dissolves, combines or splits teams. In the same transaction, each draft passes to the
-team with the most of its contributors, and critiques that are no longer valid are reassigned.
-One that nobody could take over is on hold, and can't be written, until a regrouping or a late student
-puts that right. Submitted work keeps its authors and its mark, and each student has a portfolio from
-all their teams.
+This is an HTTP service, on Postgres, for one art class whose project teams change midterm. It lets a
+tutor change the teams without anyone losing credit for their work or the feedback that was meant for
+them, and without anyone critiquing their own work.
 
-A tutor can also record that a student has left the class, and later that they've returned. Meanwhile
-they're on no team, their critiques are handed on, and they can only read their portfolio. A draft
-with no contributor in the class is shelved until one returns, or a tutor credits someone on it.
+## How a class works
 
-A tutor can credit any student in the class on any draft. If that student's team then has the most of
-its contributors, with no tie, the draft passes to that team. If teams tie for a draft, a tutor can pass
-it to any of them, as after a mistaken move.
+Every student in the class is on one team in each **project**. Tutors set up the projects and their
+teams. The **admin** is the first tutor, and is the only one who can add others.
 
-## Running it
+A **work** is a title and a text. It starts as a **draft**, which one team holds, and only that team
+can edit. A work's **makers** are the students who started it, edited it or were credited on it. A maker
+on the team that holds a draft can submit it. It's then a **submitted work**, which never changes, and
+a tutor can mark it. **Contributors** and **authors** are other words for the same people: a draft's
+makers are its contributors, and a submitted work's makers are its authors. Replies call both `maker_ids`.
 
-Postgres 14 or later has to be installed. This builds the server, and runs it on a development
-database at http://127.0.0.1:8080:
+A **critique** is a review of a submitted work, which a tutor assigns to a student, its **critic**. What
+the critic writes goes to the authors as **feedback**, and tutors give feedback too. Each student has a
+**portfolio**, with their works and feedback from every team that they've been on.
+
+In a **regrouping**, a tutor moves a student, or dissolves, combines or splits teams. The service then
+does two things in the same transaction:
+- It places each draft with a team that has the most of its contributors, which means at least as many
+  as any other team. If teams tie, a tutor can **pass** the draft to any of them, as after a mistaken move.
+- It repairs the critiques. One is valid while its critic is on a team that has none of the work's
+  authors. An unwritten one that's no longer valid is handed to another student. If nobody can take it
+  over, it's **on hold**, and can't be written until the teams or the class change.
+
+A tutor can credit any student in the class on any draft. If that student's team then has more of its
+contributors than the team that held it, the draft goes to their team.
+
+A tutor can record that a student has **left** the class, and later that they've returned. Meanwhile the
+student is on no team, and their unwritten critiques are handed on or put on hold. They stay on the
+class list, keep their credit and marks, and can still read their portfolio. A draft with no contributor
+in the class is **shelved**, with no team, until one returns or a tutor credits someone on it.
+
+NOTES.md has the rules that must always hold, and what was decided where the spec is silent.
+
+## Trying a regrouping
+
+You need Stet, Postgres 14 or later, and curl 7.82 or later. Run all of these commands in one bash shell,
+from the top of the project. The first few build the server, and start it on a new database:
 
     export ADMIN_TOKEN=$(openssl rand -hex 16)
     stet build
-    kit/bin/with-database tmp/main
+    DATA=$(mktemp -d) kit/bin/with-database tmp/main 2> server.log &
+    curl -s --retry 60 --retry-delay 1 --retry-connrefused 127.0.0.1:8080/healthz
 
-In production, set `DATABASE_URL`, and `HOST`, `PORT` and `HOSTS` as needed. Several copies can share
-a database. Only `ADMIN_TOKEN` signs in the admin, who is person 1 and the first tutor. With that set
-in another shell, on a new database:
+The next ones set up a class of three, with the admin as its tutor:
 
     call() { curl -s "127.0.0.1:8080$2" -H "Authorization: Bearer $1" ${3:+--json "$3"}; echo; }
     tutor() { call "$ADMIN_TOKEN" "$@"; }
 
-    # Students 2, 3 and 4, each on their own team.
+    # Ann, Bo and Cy are students 2, 3 and 4, on teams 1, 2 and 3.
     for name in Ann Bo Cy; do tutor /people '{"name":"'$name'","role":"student"}'; done
     tutor /projects '{"name":"Still life","teams":[{"name":"Red","student_ids":[2]},
       {"name":"Green","student_ids":[3]},{"name":"Blue","student_ids":[4]}]}'
 
-    # Ann submits one sketch and starts another, and Bo is to critique the first.
+    # Ann submits work 1 and starts work 2. Bo is to critique the first, and Red gets some feedback.
     ann=$(tutor /people/2/token '{}' | cut -d'"' -f4)
     call $ann /projects/1/works '{"title":"Pears"}'
     call $ann /works/1/submit '{"version":1}'
@@ -44,28 +65,31 @@ in another shell, on a new database:
     tutor /works/1/critiques '{"critic_id":3}'
     tutor /teams/1/feedback '{"text":"Bold lines"}'
 
-    # Red joins Green. The draft goes with Ann, and Cy takes over Bo's critique.
+Now combine Red into Green:
+
     tutor /projects/1/combine '{"team_id":1,"into_team_id":2}'
+
+The tutor gets this reply, on one line:
+
+```json
+{
+  "moved_students": [{"student_id": 2, "from_team_id": 1, "to_team_id": 2}],
+  "passed_drafts": [{"work_id": 2, "from_team_id": 1, "to_team_id": 2}],
+  "critiques": {
+    "reassigned": [{"critique_id": 1, "from_critic_id": 3, "to_critic_id": 4}],
+    "unrepaired_ids": []
+  }
+}
+```
+
+Ann has moved to Green, and her draft has gone with her. Bo is now her teammate, so Cy has taken over
+his critique. If nobody could have, it would be on hold, and listed in `unrepaired_ids`. Ann can see the
+result in her portfolio:
+
     call $ann /students/2/portfolio
 
-Earlier builds let any tutor add tutors and get anyone's token, and those tokens still work. So after
-an upgrade, the admin should check the class list, and replace each other tutor's token. A token that
-an earlier build gave person 1 gets 401. Stop those builds, since they'd still give out and take a new one.
-
-Builds from before students could leave won't start once this one has migrated the database. Stop any
-that are still running before you record a leaving, since they'd still let that student in.
-
-### After a leak, or when a tutor goes
-
-Replacing a tutor's token, or changing `ADMIN_TOKEN`, doesn't end the tokens that they fetched for
-others, and no route shows who fetched one. So the admin should do these in order:
-1. If they had `ADMIN_TOKEN`, change it and restart every copy of the server. Then replace every other
-   tutor's token. If they only had a tutor's token, replace that one.
-2. Check `GET /people` for anyone they added. Nobody can be removed, so replace the token of an unwanted
-   tutor, or of one who has gone, and give it to nobody. Record an unwanted student as having left.
-3. Replace every student's token, even if they've left. This comes last, since a tutor who can still
-   sign in could fetch them again.
-4. Check the teams, marks, credits, critiques and feedback for changes that nobody meant.
+It has Red, which she has left, and Green. "Pears" is still with Red, "Plums" is with Green, and she
+still has the feedback "Bold lines". When you've finished, `kill $!` stops the server.
 
 ## Routes
 
@@ -99,85 +123,124 @@ Send a bearer token, and JSON. A `?` marks an optional field.
 | `GET /students/:id/works`, `/students/:id/feedback` | The same | More pages of those |
 | `GET /healthz` | Public | Whether the server is up |
 
-- A regrouping replies with `moved_students`, `passed_drafts`, and `critiques`, which has those that
-  were `reassigned` and the `unrepaired_ids` of any that nobody could take over. Those are on hold.
+- Every regrouping replies as the one above does.
 - `POST /people` replies with the `id`, and with `critiques` as a regrouping does. A student's joining
-  repairs every project, oldest first. For a tutor, both lists are empty.
+  repairs every project, oldest first. Adding a tutor repairs nothing, so both lists are empty.
 - A leaving or a return replies with `projects`, oldest first. Each has its `project_id` and what a
-  regrouping replies, with null for no team. It can get 409 `has_left`, `not_left` or `last_student`.
-- A student who has left gets 403 `has_left` for whatever else a student could do.
-- A credit replies 204. But if a tutor's passes the draft or takes it off the shelf, it replies 200 with
-  `passed_drafts`, as a regrouping does. A tutor's refusals, in order, are 404, 409 `submitted` and 409
-  `no_such_student`, which includes a student who has left.
+  regrouping replies, with null for no team. It can get 409 `has_left` or `not_left`. The only student
+  still in the class can't leave, which is 409 `last_student`.
+- A student who has left gets 403 `has_left` for whatever else a student could do. A tutor can still
+  replace their token.
+- A credit replies 204. But if a tutor's credit moves the draft or takes it off the shelf, it replies 200
+  with `passed_drafts`, as a regrouping does. A tutor's refusals, in order, are 404, 409 `submitted` and
+  409 `no_such_student`, which includes a student who has left.
 - A pass replies 204, even if that team holds the draft already. Its refusals, in order, are 404, 409
-  `submitted` and 409 `not_most`. That's for any id but that of a team with at least one of the draft's
-  contributors, and as many as any other team.
+  `submitted` and 409 `not_most`. The last is for any id but that of a team with at least one of the
+  draft's contributors, and as many as any other team.
 - A shelved draft's `team_id` and `team_name` are null.
 - A tutor who tries what only the admin may gets 403 `admin_only`.
-- A list has up to 100 `items`. If it has a `next`, pass that as `?after=` for more.
-- A refusal has an `error`, and a `code` if a rule refused it. A write that's sent again within a day
-  with the same `Idempotency-Key` header gets the first reply, apart from one for a token. If that
-  was over 1 MiB, it gets 409 `already_done`.
-- The quotas are 500 students, counting those who have left, 2,000 works in a project, of which a
-  student can start 100, and 5 critiques of a work. A name or a title has up to 100 characters, and
-  any other text 4,000. One that's longer, or has a NUL character, gets 400 with the `field`.
-- Writes run one at a time. At those quotas, a regrouping holds up the others for up to about 3 s. A
-  joining can take that long for each project, though 0.1 to 0.5 s is more usual for a full one. There's
-  no quota of projects, but a request ends after 30 s. So a student could join 40 full projects with
-  8,000 critiques on hold in each, but not 70. The same limit applies to a leaving or a return,
-  which took 11 s to hand on 2,000 critiques in each of 40 full projects.
-- There's no rate limit, since students are known by name and a tutor can replace their token.
+- A list comes a page at a time, in `items`. If it has a `next`, pass that as `?after=` for more.
+- A refusal has an `error`, and a `code` if a rule refused it.
+- A write that's sent again with the same `Idempotency-Key` header gets the first reply. A request for
+  a token is the exception, and gets a new token.
 
-## Limits
+## Quotas, timings and limits
 
-- A credit needs no consent, and can't be undone. An edit keeps no earlier text. No draft can be
-  removed, even from a full project.
+| What | At most |
+|-|-|
+| Students, counting those who have left | 500 |
+| Works in a project | 2,000 |
+| Works that one student starts in a project | 100 |
+| Critiques of a work | 5 |
+| Characters in a name or a title | 100 |
+| Characters in any other text | 4,000 |
+| Items in a page, which `?limit=` can lower | 100 |
+
+- A text that's too long, or has a NUL character, gets 400 with its `field`.
+- An `Idempotency-Key` lasts for a day. If the first reply was over 1 MiB, a repeat gets 409 `already_done`.
+- There's no rate limit, since students are known by name and a tutor can replace their token. A read
+  that had begun when its token was replaced, or its student left, can still be answered for about 5 s.
+
+These timings are rough, and depend on the machine:
+- Writes run one at a time. At the quotas, a regrouping holds up the others for up to about 3 s. Writes
+  that are queued can delay reads, and a server that's frozen can hold up another's writes.
+- A joining can take that long for each project, though 0.1 to 0.5 s is more usual for a full one. A
+  leaving took 11 s to hand on 2,000 critiques in each of 40 full projects.
+- There's no quota of projects, but a request ends after 30 s. That limits a joining, a leaving or a
+  return to very roughly 70 full projects with 8,000 critiques on hold in each. In one trial, joining 70
+  took 26 s, and joining 95 got 503 and saved nothing.
+
+Some things can't be undone:
+- A credit needs no consent, and can't be taken back. An edit keeps no earlier text.
+- No draft can be removed, even from a full project.
 - Moving a student back doesn't return a critique that was handed on.
-- Writes that are queued can delay reads, and a server that's frozen can hold up another's writes.
 
-NOTES.md has the rules, and what was decided where the spec is silent.
+## Running it for a class
+
+Set `DATABASE_URL` and `ADMIN_TOKEN`, and `HOST`, `PORT` and `HOSTS` as needed. Several copies of the
+server can share a database. `ADMIN_TOKEN` needs at least 16 bytes. It's the only token that signs in the
+admin, who is person 1. Everyone else gets a token from `POST /people/:id/token`.
+
+### After a leak, or when a tutor goes
+
+Replacing a tutor's token, or changing `ADMIN_TOKEN`, doesn't end the tokens that they fetched for
+others, and no route shows who fetched one. So the admin should do these in order:
+1. If they had `ADMIN_TOKEN`, change it and restart every copy of the server. Then replace every other
+   tutor's token. If they only had a tutor's token, replace that one.
+2. Check `GET /people` for anyone they added. Nobody can be removed, so replace the token of an unwanted
+   tutor, or of one who has gone, and give it to nobody. Record an unwanted student as having left.
+3. Replace every student's token, even if they've left. This comes last, since a tutor who can still
+   sign in could fetch them again.
+4. Check the teams, marks, credits, critiques and feedback for changes that nobody meant.
+
+### Upgrading from an earlier build
+
+Stop every earlier build that's still running. Some would still give person 1 a token and accept it, and
+those from before students could leave would let in a student who has left. The latter won't start again
+once this build has migrated the database.
+
+Some earlier builds let any tutor add tutors and get anyone's token, and those tokens still work. So the
+admin should check the class list, and replace each other tutor's token. A token that an earlier build
+gave person 1 gets 401.
 
 ## What's proved, checked and tested
 
-**Proved,** for every input, of the functions that work out a regrouping:
+### Proved
+
+The compiler proves these of the functions that make each decision, for every input that they could be
+given. What the routes give those functions, and do with their answers, is under "Only tested".
+
+Of working out the new teams:
 - A move, a dissolve, a combine or a split is refused exactly when it makes no sense, as when a team
   has ended, a student is named twice or isn't on the team, or a split would leave a side empty.
-- Otherwise nobody is dropped from the project or added to it, and each is on one team. A move,
-  a combine or a split moves exactly the students that it should. A dissolve sends each student that
-  the tutor named where the tutor said, sends the rest to other existing teams, and moves nobody else.
-- A draft is shelved exactly when none of its contributors is on a team. Otherwise it goes to a team
-  that has one of them, and no team has more. Unless a tutor passes it, it only goes from one team to
-  another that has more.
-- The check of a tutor's pass accepts exactly the teams that have one of the draft's contributors,
-  and as many as any other. Placing the draft again leaves it there for as long as that's so. It's only
-  tested that the route makes that check, and changes nothing but the draft's team.
-- Repairing a work's critiques leaves valid and written ones alone, and drops none. A new critic is on
-  a team, and is never an author, an author's teammate, or that work's critic already. An invalid
-  critique is only left on hold if nobody can take it over then.
-- Choosing a critic, and repairing a work's critiques, only takes someone who has been on the team that
-  submitted the work if every eligible student has. Finding who has been on that team is only tested,
-  and so is that the least busy of those who remain gets each critique.
+- Otherwise nobody is dropped from the project or added to it, and each student is on one team.
+- A move, a combine or a split moves exactly the students that it should. A dissolve sends each student
+  that the tutor named where the tutor said, sends the rest to other existing teams, and moves nobody else.
 
-A joining, a leaving, a return and a tutor's credit use the same functions for drafts or critiques. But
-the proofs stop at those functions. It's only tested that each route calls them for every draft and
-critique that it should, gives them the right students and teams, and saves their answers. It's also
-only tested that a split makes a new team, and is refused if that team's name has been used.
+Of placing a draft, and checking a tutor's pass:
+- A draft is shelved exactly when none of its contributors is on a team. Otherwise it's placed with a team
+  that has one of them, and no team has more.
+- Placing a draft only takes it from one team to another if that has more of its contributors.
+- The check of a pass accepts exactly the teams that have one of the draft's contributors, and as many as
+  any other. Placing the draft again leaves it there for as long as that's so.
 
-**Proved** of the two functions that decide who may add a person or replace a token: they refuse
-exactly when someone other than the admin would add a tutor or replace another tutor's token, or anyone
-would get a token for the admin. It's also proved that a caller who is found by a stored token is never
-the admin, whatever the database holds. It's only tested that the admin's token is compared with the
-present `ADMIN_TOKEN`, that the routes know who is calling and whose token it is, that they change just
-that person, and that only a student can be recorded as leaving or returning.
+Of choosing a critic, and repairing a work's critiques:
+- A repair leaves valid and written critiques alone, and drops none.
+- A new critic is on a team, and is never an author, an author's teammate, or that work's critic already.
+- A repair only leaves a critique on hold if nobody can take it over.
+- Someone who has been on the team that submitted the work is only chosen if every eligible student has.
 
-**Proved of every route,** including any that's added: before it writes, it takes a lock and then calls
-the token check, in the same transaction. That doesn't cover migrations, or the library's own writes.
-What those two steps achieve is only tested:
-- All writes take the same lock, and take it before they read the class's data.
-- The token that's checked is the caller's, and it's refused if it has been replaced or its student
-  has left. `ADMIN_TOKEN` is only checked at sign-in.
+Of deciding what only the admin may do:
+- The checks for adding a person and replacing a token refuse exactly when someone other than the admin
+  would add a tutor or replace another tutor's token, or anyone would get a token for the admin.
+- A caller who is found by a stored token is never the admin, whatever the database holds.
 
-**Checked by the database** at each commit:
+One thing is proved of the routes themselves. Each route that's added with `router.change`, as all that
+write are, takes a lock and then calls the token check before its own first write, in the same transaction.
+
+### Checked by the database
+
+Postgres refuses to commit anything that breaks one of these:
 - Every student in the class has exactly one team in each project, and one who has left has none.
 - Nobody who has left is given a critique, or has one marked as written.
 - A submitted work and its authors never change, and its mark isn't deleted or moved to another work.
@@ -187,25 +250,47 @@ What those two steps achieve is only tested:
 - New feedback goes to exactly a work's makers, a team's members or one person. After that, neither
   it nor its recipients can be changed, added to or deleted.
 
-The database doesn't stop a mark from being changed, or a valid critique from being reassigned. So
-it's only tested that a regrouping keeps every mark. One function gives write access to marks, and the
-build fails if any module but the one for marking uses it, but not if someone adds a second.
+### Only tested
 
-**Only tested:**
-- How ties are broken, which team a late or returning student or an unnamed member of a dissolved one
-  goes to, which eligible critic is chosen, what a regrouping or a credit reports, and what a portfolio
-  has. Generated terms of up to 200 steps, with two projects and students who join, leave and return,
-  are compared with a plain model.
-- Which critiques are shown on hold and refused with `on_hold`, and that a joining, a leaving or a
-  return repairs and reports every project. The generated terms cover those too.
-- Who may see or do what, on every route, including what a student who has left is refused.
-- Who is credited for a draft, whom a student or a tutor may credit, and that the last student can't
-  leave.
-- That a NUL in any text of any write is refused by its field.
-- That the times in a portfolio are in the order in which things were saved.
-- That a student's replies don't depend on a classmate's marks or feedback. One scene is played with
-  and without them, and the replies are compared byte for byte. That leaves out timing, and one thing
-  that does depend on them: a written critique is never passed to another student. Works and
-  critiques are numbered in order, so a student can tell about how many there are.
-- Calls that race, crashes during a regrouping, a joining, a leaving, a return, a tutor's credit or a
-  pass, thousands of generated requests, a busy class on two servers, and the largest project.
+That the routes use the proved functions properly:
+- A regrouping, a joining, a leaving, a return and a tutor's credit each call them for every draft and
+  critique that they should, give them the right students and teams, and save their answers.
+- A pass makes its check, and changes nothing but the draft's team.
+- A split makes a new team, and is refused if that team's name has been used.
+- The service finds everyone who has been on the team that submitted a work.
+- The routes know who is calling and whose token it is, and change just that person.
+
+What the lock and the token check achieve:
+- All routes that write take the same lock, and take it before they read the class's data. Migrations and
+  the library's own writes are outside both the proof and this rule.
+- The token that's checked is the caller's, and it's refused if it has been replaced or its student has left.
+- The admin's token is compared with the present `ADMIN_TOKEN`, which is only done at sign-in.
+
+What the database would allow, but no route does:
+- No regrouping changes a mark. One function gives write access to marks, and the build fails if any
+  module but the one for marking uses it, though not if someone adds a second.
+- No route reassigns a valid critique.
+
+What generated terms compare with a plain model, over up to 200 steps in two projects:
+- Ties between teams are broken as NOTES.md says, and so are ties between critics. The least busy of the
+  preferred critics gets each critique.
+- A late or returning student, or an unnamed member of a dissolved team, goes to the smallest team.
+- The right critiques are shown on hold, and refused with `on_hold`.
+- A regrouping or a credit reports what it changed. A joining, a leaving or a return repairs and reports
+  every project.
+- Each portfolio has all that it should, and nothing else.
+
+The rest:
+- Every route keeps to who may see or do what, including what a student who has left is refused.
+- The right students are credited for a draft, and a student or a tutor can only credit whom they may.
+- Only a student can be recorded as leaving or returning, and the last student can't leave.
+- A NUL in any text of any write is refused by its field.
+- The times in a portfolio are in the order in which things were saved.
+- A student's replies don't depend on a classmate's marks or feedback. One scene is played with and
+  without them, and the replies are compared byte for byte. That leaves out timing, and two things that
+  a student can notice: a written critique is never handed on, and works and critiques are numbered in
+  order, which shows about how many there are.
+- The rules hold through calls that race, and through crashes during a regrouping, a joining, a leaving,
+  a return, a tutor's credit or a pass. They also hold through thousands of generated requests, for a busy
+  class on two servers, and in the largest project.
+- The example above gets the reply that it shows.

@@ -1,5 +1,5 @@
-// A project as a tutor sees it, and what NOTES.md says should become of it. This is slow and plain,
-// and must share no code with the server.
+// A project as a tutor sees it, and what README.md and NOTES.md say should become of it. This is
+// slow and plain, and must share no code with the server.
 import json { Json }
 
 pub data Team is Json { id: Int, student_ids: List<Int> }
