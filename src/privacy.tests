@@ -105,5 +105,5 @@ test "no route shows or changes another student's work or feedback" {
 // several seconds. For a longer search, make it a parameter of the type `request_search.Seed`.
 test "no request breaks a rule or panics" {
   set_time_limit(5m)
-  request_search.run(with_project, each(0, 1, 2, 3), set_up_pair)
+  request_search.run(with_project, each(0, 1, 2, 3, 4), set_up_pair)
 }
